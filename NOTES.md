@@ -1,0 +1,24 @@
+# Notes
+
+## Open questions
+SPEC.md leaves these open. Each has the answer that the program gives today.
+
+- **What if two jobs at their skip limits want the same lathe or shared tool?** Both can't be next,
+  so the older goes first.
+- **Is a lathe "capable" of a job whose shared tool is in use?** No. So that such a job can't wait
+  forever, losing a shared tool to a younger job counts as a skip, and at the limit its shared tools
+  are reserved for it. That can leave a lathe idle until the job starts or is canceled.
+- **Should a lathe be offered a job that it has just handed back?** It is, since it's still capable.
+  A job that can't be made has to be canceled by a planner.
+- **Can a tool take several positions, or a shared tool have several copies?** No. Each tool takes
+  one position. The shop has one of each shared tool, and enough of every other.
+
+## Rules that must always hold
+1. My lathe is never given a job that it can't run, or a setup with more tools than it has positions.
+2. My job is never passed over more often than its skip limit. At the limit, it goes to the next
+   capable lathe that asks.
+3. A shared tool is never assigned to two lathes at once.
+4. Unless a job is at its limit, my lathe gets the one that needs the fewest tool changes.
+5. After the swaps that I'm told to make, every tool that the job needs is mounted.
+6. A job stays with one lathe until it's confirmed or handed back, and is never lost, even if a
+   connection drops or the server crashes.
