@@ -1,0 +1,52 @@
+// Parses a line into a request. README.md lists the commands.
+import ./rejection { Rejection }
+import ./shop { Diameter, Lathe, LatheName, Millimeters, Name, Positions }
+
+pub type Request = query(Query) | command(Command)
+
+pub type Query = | lathes
+
+pub type Command = set_lathe(name: LatheName, lathe: Lathe) | retire(lathe: LatheName)
+
+// Case is ignored, so that a tool that's typed two ways can't be taken for two tools.
+pub fn parse(line: [u8]) -> Request {
+  text = (line.utf8() else fail Rejection.unknown_command).upper_ascii()
+  match text.words().list()[..] {
+    ["LATHE", name, positions, max_diameter, materials] =>
+      :command(:set_lathe(parse_name(name), parse_lathe(positions, max_diameter, materials)))
+    ["RETIRE", lathe] => :command(:retire(parse_name(lathe)))
+    ["LATHES"] => :query(:lathes)
+    [word, ..] if is_command(word) => fail Rejection.bad_arguments
+    else => fail Rejection.unknown_command
+  }
+}
+
+fn is_command(word: Str) -> Bool { word is "LATHE" | "RETIRE" | "LATHES" }
+
+fn parse_lathe(positions: Str, max_diameter: Str, materials: Str) -> Lathe {
+  Lathe {
+    positions: Positions.of(parse_number(positions)) else fail Rejection.bad_number,
+    max_diameter: parse_diameter(max_diameter),
+    materials: parse_names(materials, shop.max_materials),
+  }
+}
+
+fn parse_number(word: Str) -> Int { word.parse_digits(10) else fail Rejection.bad_number }
+
+fn parse_diameter(word: Str) -> Diameter {
+  millimeters = Millimeters.read(word) else fail Rejection.bad_number
+  Diameter.of(millimeters) else fail Rejection.bad_number
+}
+
+fn parse_name(word: Str) -> Name { Name.of(word) else fail Rejection.bad_name }
+
+// Reads one or more names, with commas between them.
+fn parse_names(word: Str, max_names: Int) -> Set<Name> {
+  var names = Set<Name>()
+  for part in word.split(',') {
+    is_new = names.add(parse_name(part))
+    if not is_new or names.size > max_names { fail Rejection.bad_list }
+  }
+
+  names
+}

@@ -1,0 +1,17 @@
+// Writes replies. One that succeeds begins "OK n", where n is the number of lines that follow.
+import ./shop { Diameter, Lathe, LatheName, Name }
+
+pub fn ok(lines: [Text] = []) -> Text {
+  var reply = "OK {lines.size}"
+  for line in lines { reply.add("\n{line}") }
+
+  reply
+}
+
+pub fn lathe_line(name: LatheName, lathe: Lathe) -> Text {
+  "{name} {lathe.positions} {diameter_word(lathe.max_diameter)} {names_word(lathe.materials)}"
+}
+
+fn diameter_word(diameter: Diameter) -> Text { diameter.text().without_trailing_zeros() }
+
+fn names_word(names: Set<Name>) -> Text { names.keys().sorted().join(",") }

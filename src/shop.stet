@@ -1,0 +1,23 @@
+// The things in a turning shop. Each range is part of a type, so it's checked where a value is read
+// from a request or from the disk.
+
+pub const max_name_size = 32
+pub const max_positions = 100
+pub const max_materials = 100
+
+pub type Name = Text where is_name(it)
+pub type LatheName = Name
+pub type Material = Name
+
+// A name can't begin with a sign, since "-" is how the protocol writes "none".
+fn is_name(text: Str) -> Bool {
+  1 <= text.size <= max_name_size
+    and (text[0].is_letter() or text[0].is_digit())
+    and text.bytes.all(c => c is 'A'..='Z' | '0'..='9' | '-' | '_' | '.' | '/')
+}
+
+pub type Millimeters = Decimal(4)
+pub type Diameter = Millimeters where it > 0
+pub type Positions = Int where 1 <= it <= max_positions
+
+pub data Lathe { positions: Positions, max_diameter: Diameter, materials: Set<Material> }
