@@ -1,9 +1,12 @@
 // Carries out requests, and returns their replies. Nothing here waits.
+import ./access { Caller }
 import ./protocol { Command, Query }
+import ./rejection { Rejection }
 import ./replies
 import ./state { State }
 
-pub fn run(edit state: State, command: Command) -> Text {
+pub fn run(edit state: State, caller: Caller, command: Command) -> Text {
+  if not caller.may_run(command) { fail Rejection.not_allowed }
   match command {
     :set_lathe(name, lathe) => state.set_lathe(name, lathe)
     :retire(lathe) => state.retire_lathe(lathe)

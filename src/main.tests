@@ -1,10 +1,32 @@
 // These tests run the real main on a simulated network, disk and clock.
-import server/scenarios { power_loss, start, write_bytes }
+import server/scenarios { checkpoint, kill, power_loss, start, write_bytes }
 
 with scenarios
 
+const planner_tokens = "PLANNER_TOKENS=ann:Secret-of-planner-ann"
+
+const lathe_tokens =
+  "LATHE_TOKENS=L1:Secret-of-lathe-L1,l2:Secret-of-lathe-L2,L3:Secret-of-lathe-L3"
+
+// Starts the server, with a planner signed in on the connection "ann".
 fn with_server(scenario: fn()) {
-  scenarios.run(main, settings: ["--listen", "127.0.0.1:8090"], scenario)
+  scenarios.run(
+    main,
+    settings: ["--listen", "127.0.0.1:8090", planner_tokens, lathe_tokens],
+    () => {
+      sign_in_planner("ann")
+      scenario()
+    },
+  )
+}
+
+fn sign_in_planner(connection: Str) {
+  expect send(connection, "PLANNER Secret-of-planner-ann") == "OK 0"
+}
+
+// The connection has the lathe's name.
+fn sign_in_terminal(lathe: Str) {
+  expect send(lathe, "TERMINAL Secret-of-lathe-{lathe}") == "OK 0"
 }
 
 // Sends a request on the named connection, which stays open. The reply is empty if none came.
@@ -21,6 +43,7 @@ test "lathes survive a power failure" {
 
     power_loss()
     start([])
+    sign_in_planner("after")
     expect send("after", "LATHES") == "OK 1\nL1 3 20.5 BRASS,STEEL"
   })
 }
@@ -30,6 +53,7 @@ test "a line that isn't a command closes the connection, and the lines after it 
     reply = write_bytes("ann", "HELLO\nLATHE L1 3 20 STEEL\n", 1s)
     expect reply.bytes() == "ERR unknown_command\n"
     expect reply.is_closed()
+    sign_in_planner("after")
     expect send("after", "LATHES") == "OK 0"
   })
 }
@@ -39,5 +63,38 @@ test "a line that's too long closes the connection" {
     reply = write_bytes("ann", "RETIRE {"L".repeat(5000)}\n", 1s)
     expect reply.bytes() == "ERR line_too_long\n"
     expect reply.is_closed()
+  })
+}
+
+test "nothing runs without the right kind of token" {
+  (first_line, refusal) = each(
+    ("LATHES", "ERR sign_in_first\n"),
+    ("PLANNER Secret-of-somebody-else", "ERR bad_token\n"),
+    ("PLANNER Secret-of-lathe-L1", "ERR bad_token\n"),
+    ("TERMINAL Secret-of-planner-ann", "ERR bad_token\n"),
+  )
+  with_server(() => {
+    reply = write_bytes("stranger", "{first_line}\nLATHE L1 3 20 STEEL\n", 5s)
+    expect reply.bytes() == refusal
+    expect reply.is_closed()
+    expect send("ann", "LATHES") == "OK 0"
+  })
+}
+
+test "a terminal may look, but not plan" {
+  with_server(() => {
+    sign_in_terminal("L1")
+    expect send("L1", "LATHE L1 3 20 STEEL") == "ERR not_allowed"
+    expect send("L1", "LATHES") == "OK 0"
+  })
+}
+
+test "the server doesn't start with a token for two roles, or for a lathe that can't be named" {
+  setting = each("LATHE_TOKENS=L1:Secret-of-planner-ann", "LATHE_TOKENS=L+1:Secret-of-lathe-L1")
+  with_server(() => {
+    kill()
+    since = checkpoint()
+    start([setting])
+    expect since.exit_codes() == [2]
   })
 }

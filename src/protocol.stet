@@ -2,11 +2,24 @@
 import ./rejection { Rejection }
 import ./shop { Diameter, Lathe, LatheName, Millimeters, Name, Positions }
 
+pub type SignIn = planner(token: Text) | terminal(token: Text)
+
 pub type Request = query(Query) | command(Command)
 
 pub type Query = | lathes
 
 pub type Command = set_lathe(name: LatheName, lathe: Lathe) | retire(lathe: LatheName)
+
+// Parses a connection's first line.
+pub fn parse_sign_in(line: [u8]) -> SignIn {
+  text = line.utf8() else fail Rejection.sign_in_first
+  [role, token] = text.words().list() else fail Rejection.sign_in_first
+  match role.upper_ascii() {
+    "PLANNER" => :planner(token)
+    "TERMINAL" => :terminal(token)
+    else => fail Rejection.sign_in_first
+  }
+}
 
 // Case is ignored, so that a tool that's typed two ways can't be taken for two tools.
 pub fn parse(line: [u8]) -> Request {

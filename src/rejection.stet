@@ -1,5 +1,9 @@
 // Why a request was rejected. The client gets "ERR" and the case's name.
 pub type Rejection =
+  | sign_in_first
+  | bad_token
+  | try_later    // There have been too many wrong tokens, or there are too many connections.
+  | not_allowed  // The command is for the other kind of caller.
   | unknown_command
   | bad_arguments  // There are too many or too few.
   | bad_name

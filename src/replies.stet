@@ -1,4 +1,5 @@
 // Writes replies. One that succeeds begins "OK n", where n is the number of lines that follow.
+import ./rejection { Rejection }
 import ./shop { Diameter, Lathe, LatheName, Name }
 
 pub fn ok(lines: [Text] = []) -> Text {
@@ -7,6 +8,8 @@ pub fn ok(lines: [Text] = []) -> Text {
 
   reply
 }
+
+pub fn rejected(reason: Rejection) -> Text { "ERR {reason.name}" }
 
 pub fn lathe_line(name: LatheName, lathe: Lathe) -> Text {
   "{name} {lathe.positions} {diameter_word(lathe.max_diameter)} {names_word(lathe.materials)}"

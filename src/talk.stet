@@ -3,9 +3,11 @@ import error
 import net
 import server/listener
 import server/rules
+import ./access { Caller, Tokens }
 import ./commands
 import ./protocol
 import ./rejection { Rejection }
+import ./replies
 import ./state { database }
 
 const max_line_size = 4_096  // This has room for the longest list of the longest names.
@@ -16,15 +18,20 @@ pub const options: listener.Options = listener.Options {
   files_per_connection: 0,
 }
 
-pub fn handle_connection(edit connection: listener.Connection) {
+pub fn handle_connection(edit connection: listener.Connection, tokens: Tokens) {
+  first_line = read_request(edit connection)
+  caller = tokens.sign_in(connection.socket, first_line) catch reason {
+    return connection.send("{replies.rejected(reason)}\n")
+  }
+
+  connection.send("{replies.ok()}\n")
   loop {
-    connection.mark_idle()  // A shutdown doesn't wait for a connection that is between requests.
-    line = connection.read_line(max_line_size)
-    reply = respond(line) catch e {
+    line = read_request(edit connection)
+    reply = respond(caller, line) catch e {
       match e {
         // The client may be speaking another protocol, so its later lines mustn't run as commands.
         Rejection(:unknown_command) => return connection.send("ERR unknown_command\n")
-        Rejection(reason) => "ERR {reason.name}"
+        Rejection(reason) => replies.rejected(reason)
         error.Error(failure) => {
           Log.line("can't save a change: {failure}")
           if failure.had_no_effect() { "ERR not_saved" } else { "ERR maybe_saved" }
@@ -36,11 +43,16 @@ pub fn handle_connection(edit connection: listener.Connection) {
   }
 }
 
-fn respond(line: [u8]) -> Text {
+fn read_request(edit connection: listener.Connection) -> List<u8> {
+  connection.mark_idle()  // A shutdown doesn't wait for a connection that is between requests.
+  connection.read_line(max_line_size)
+}
+
+fn respond(caller: Caller, line: [u8]) -> Text {
   match protocol.parse(line) {
     :query(query) => commands.answer(database.state(), query)
     :command(command) =>
-      database.change(rules.no_caller(), (state, _) => commands.run(edit state, command))
+      database.change(rules.no_caller(), (state, _) => commands.run(edit state, caller, command))
   }
 }
 
