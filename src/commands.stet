@@ -10,6 +10,8 @@ pub fn run(edit state: State, caller: Caller, command: Command) -> Text {
   match command {
     :set_lathe(name, lathe) => state.set_lathe(name, lathe)
     :retire(lathe) => state.retire_lathe(lathe)
+    :add(job, needs, skip_limit) => state.add_job(job, needs, skip_limit)
+    :cancel(job) => state.cancel_job(job)
   }
 
   replies.ok()
@@ -18,6 +20,8 @@ pub fn run(edit state: State, caller: Caller, command: Command) -> Text {
 pub fn answer(state: State, query: Query) -> Text {
   lines = match query {
     :lathes => state.lathes.all().map(row => replies.lathe_line(row.key(), row.value()))
+    :queue => state.queue().map(((name, job)) => replies.job_line(name, job))
+    :job(name) => [replies.job_details(name, state.job(name))]
   }
 
   replies.ok(lines)

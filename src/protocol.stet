@@ -1,14 +1,20 @@
 // Parses a line into a request. README.md lists the commands.
 import ./rejection { Rejection }
-import ./shop { Diameter, Lathe, LatheName, Millimeters, Name, Positions }
+import ./shop { Diameter, JobName, Lathe, LatheName, Millimeters, Name, Needs, Positions }
+
+const default_skip_limit = 3
 
 pub type SignIn = planner(token: Text) | terminal(token: Text)
 
 pub type Request = query(Query) | command(Command)
 
-pub type Query = | lathes
+pub type Query = lathes | queue | job(JobName)
 
-pub type Command = set_lathe(name: LatheName, lathe: Lathe) | retire(lathe: LatheName)
+pub type Command =
+  | set_lathe(name: LatheName, lathe: Lathe)
+  | retire(lathe: LatheName)
+  | add(job: JobName, needs: Needs, skip_limit: Size)
+  | cancel(job: JobName)
 
 // Parses a connection's first line.
 pub fn parse_sign_in(line: [u8]) -> SignIn {
@@ -28,13 +34,22 @@ pub fn parse(line: [u8]) -> Request {
     ["LATHE", name, positions, max_diameter, materials] =>
       :command(:set_lathe(parse_name(name), parse_lathe(positions, max_diameter, materials)))
     ["RETIRE", lathe] => :command(:retire(parse_name(lathe)))
+    ["ADD", job, diameter, material, tools] =>
+      :command(:add(parse_name(job), parse_needs(diameter, material, tools), default_skip_limit))
+    ["ADD", job, diameter, material, tools, limit] =>
+      :command(:add(parse_name(job), parse_needs(diameter, material, tools), parse_number(limit)))
+    ["CANCEL", job] => :command(:cancel(parse_name(job)))
     ["LATHES"] => :query(:lathes)
+    ["QUEUE"] => :query(:queue)
+    ["JOB", job] => :query(:job(parse_name(job)))
     [word, ..] if is_command(word) => fail Rejection.bad_arguments
     else => fail Rejection.unknown_command
   }
 }
 
-fn is_command(word: Str) -> Bool { word is "LATHE" | "RETIRE" | "LATHES" }
+fn is_command(word: Str) -> Bool {
+  word is "LATHE" | "RETIRE" | "ADD" | "CANCEL" | "LATHES" | "QUEUE" | "JOB"
+}
 
 fn parse_lathe(positions: Str, max_diameter: Str, materials: Str) -> Lathe {
   Lathe {
@@ -44,7 +59,18 @@ fn parse_lathe(positions: Str, max_diameter: Str, materials: Str) -> Lathe {
   }
 }
 
-fn parse_number(word: Str) -> Int { word.parse_digits(10) else fail Rejection.bad_number }
+fn parse_needs(diameter: Str, material: Str, tools: Str) -> Needs {
+  Needs {
+    diameter: parse_diameter(diameter),
+    material: parse_name(material),
+    tools: parse_names(tools, shop.max_positions),
+  }
+}
+
+fn parse_number(word: Str) -> Size {
+  number = word.parse_digits(10) else fail Rejection.bad_number
+  Size.of(number) else fail Rejection.bad_number
+}
 
 fn parse_diameter(word: Str) -> Diameter {
   millimeters = Millimeters.read(word) else fail Rejection.bad_number

@@ -10,4 +10,7 @@ pub type Rejection =
   | bad_number
   | bad_list  // It's too long, or has a name twice.
   | no_such_lathe
-  | full  // The server has as many of these as it allows.
+  | no_such_job
+  | job_exists
+  | no_lathe_fits  // No lathe takes this diameter, material and number of tools.
+  | full           // The server has as many of these as it allows.

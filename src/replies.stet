@@ -1,6 +1,6 @@
 // Writes replies. One that succeeds begins "OK n", where n is the number of lines that follow.
 import ./rejection { Rejection }
-import ./shop { Diameter, Lathe, LatheName, Name }
+import ./shop { Diameter, Job, JobName, Lathe, LatheName, Name }
 
 pub fn ok(lines: [Text] = []) -> Text {
   var reply = "OK {lines.size}"
@@ -13,6 +13,20 @@ pub fn rejected(reason: Rejection) -> Text { "ERR {reason.name}" }
 
 pub fn lathe_line(name: LatheName, lathe: Lathe) -> Text {
   "{name} {lathe.positions} {diameter_word(lathe.max_diameter)} {names_word(lathe.materials)}"
+}
+
+pub fn job_line(name: JobName, job: Job) -> Text {
+  "{name} {diameter_word(job.needs.diameter)} {job.needs.material} {job.skips}/{job.skip_limit}"
+}
+
+pub fn job_details(name: JobName, job: Job) -> Text {
+  status = match job.status {
+    :queued => "QUEUED"
+    :assigned(lathe) => "ASSIGNED {lathe}"
+    :done(lathe) => "DONE {lathe}"
+  }
+
+  "{job_line(name, job)} {names_word(job.needs.tools)} {status}"
 }
 
 fn diameter_word(diameter: Diameter) -> Text { diameter.text().without_trailing_zeros() }

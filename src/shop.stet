@@ -7,7 +7,9 @@ pub const max_materials = 100
 
 pub type Name = Text where is_name(it)
 pub type LatheName = Name
+pub type JobName = Name
 pub type Material = Name
+pub type Tool = Name
 
 // A name can't begin with a sign, since "-" is how the protocol writes "none".
 fn is_name(text: Str) -> Bool {
@@ -21,3 +23,22 @@ pub type Diameter = Millimeters where it > 0
 pub type Positions = Int where 1 <= it <= max_positions
 
 pub data Lathe { positions: Positions, max_diameter: Diameter, materials: Set<Material> }
+
+// What a job asks of a lathe.
+pub data Needs { diameter: Diameter, material: Material, tools: Set<Tool> }
+
+pub fn Lathe.fits(self, needs: Needs) -> Bool {
+  needs.diameter <= @max_diameter
+    and needs.tools.size <= @positions
+    and @materials.has(needs.material)
+}
+
+pub type Status = queued | assigned(LatheName) | done(LatheName)
+
+pub data Job {
+  needs: Needs,
+  arrival: Int,  // An older job has a lower number.
+  skip_limit: Size,
+  skips: Size = 0,  // How often it has been passed over for a younger job.
+  status: Status = :queued,
+} where skips <= skip_limit
