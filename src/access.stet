@@ -51,5 +51,11 @@ fn owner_of(socket: net.Conn, token: Str, tokens: config.Tokens) -> Text {
 pub fn Caller.may_run(self, command: Command) -> Bool {
   match command {
     :set_lathe(_, _) | :retire(_) | :add(_, _, _) | :cancel(_) => self is :planner
+    :next(_) => self is :terminal(_)
+    :confirm(_) | :hand_back(_) => true
   }
+}
+
+pub fn Caller.lathe(self) -> LatheName? {
+  if self is :terminal(name) { name } else { none }
 }

@@ -12,6 +12,14 @@ pub fn run(edit state: State, caller: Caller, command: Command) -> Text {
     :retire(lathe) => state.retire_lathe(lathe)
     :add(job, needs, skip_limit) => state.add_job(job, needs, skip_limit)
     :cancel(job) => state.cancel_job(job)
+    :confirm(job) => state.confirm(job, caller.lathe())
+    :hand_back(job) => state.hand_back(job, caller.lathe())
+    :next(mounted) => {
+      lathe = caller.lathe() else panic("only a terminal may ask for work")
+      if state.next_work(lathe, mounted) is some(work) {
+        return replies.ok(replies.work_lines(work))
+      }
+    }
   }
 
   replies.ok()
@@ -19,7 +27,8 @@ pub fn run(edit state: State, caller: Caller, command: Command) -> Text {
 
 pub fn answer(state: State, query: Query) -> Text {
   lines = match query {
-    :lathes => state.lathes.all().map(row => replies.lathe_line(row.key(), row.value()))
+    :lathes => state.lathes.all()
+      .map(row => replies.lathe_line(row.key(), row.value(), state.job_on(row.key())?.0))
     :queue => state.queue().map(((name, job)) => replies.job_line(name, job))
     :job(name) => [replies.job_details(name, state.job(name))]
   }

@@ -1,4 +1,5 @@
 import ./sample_shop { ask, plan, shop_with }
+import ./shop { LatheName }
 
 // ## Planning
 
@@ -18,4 +19,86 @@ test "a job that no one lathe fits is refused" {
   var shop = shop_with(["LATHE L1 2 20 STEEL", "LATHE L2 3 10 BRASS"])
   needs = each("20.0001 STEEL A", "11 BRASS A", "5 STEEL A,B,C", "5 STEAL A")
   expect plan(edit shop, "ADD J {needs}") == "ERR no_lathe_fits"
+}
+
+// ## Assignments
+
+// Asks for work, and returns the job's name, or "" if there's none.
+fn next_job(edit shop: State, lathe: LatheName, mounted: Str) -> Text {
+  reply = ask(edit shop, lathe, "NEXT {mounted}")
+  match reply.words().list()[..] {
+    ["OK", "0"] => ""
+    ["OK", _, "RUN", job, ..] => job
+    else => panic("NEXT was refused")
+  }
+}
+
+test "a lathe gets the job with the fewest changes, and the oldest of those" {
+  var shop = shop_with([
+    "LATHE L1 3 20 STEEL",
+    "ADD TWO 10 STEEL C,D",
+    "ADD OLDER 10 STEEL A,B,C",
+    "ADD NEWER 10 STEEL D",
+  ])
+  expect next_job(edit shop, "L1", "A,B") == "OLDER"
+}
+
+test "a lathe isn't given a job that it doesn't fit" {
+  needs = each("20.0001 STEEL A", "5 BRASS A", "5 STEEL A,B,C")
+  var shop = shop_with(["LATHE L1 2 20 STEEL", "LATHE L2 3 30 STEEL,BRASS", "ADD J {needs}"])
+  expect next_job(edit shop, "L1", "A,B") == ""
+  expect next_job(edit shop, "L2", "-") == "J"
+}
+
+test "a report has to suit a known lathe" {
+  var shop = shop_with(["LATHE L1 2 20 STEEL"])
+  expect ask(edit shop, "L1", "NEXT A,B,C") == "ERR too_many_tools"
+  expect ask(edit shop, "L2", "NEXT A") == "ERR no_such_lathe"
+  expect plan(edit shop, "NEXT A") == "ERR not_allowed"
+}
+
+fn shop_with_j1_on_l1() -> State {
+  var shop = shop_with([
+    "LATHE L1 2 20 STEEL",
+    "LATHE L2 2 20 STEEL",
+    "ADD J1 10 STEEL A",
+    "ADD J2 10 STEEL B",
+  ])
+  expect next_job(edit shop, "L1", "A") == "J1"
+  shop
+}
+
+test "a job stays with its lathe" {
+  var shop = shop_with_j1_on_l1()
+  expect next_job(edit shop, "L1", "B") == "J1"
+  expect next_job(edit shop, "L2", "A") == "J2"
+  expect ask(edit shop, "L2", "DONE J1") == "ERR not_assigned"
+  expect ask(edit shop, "L2", "RETURN J1") == "ERR not_assigned"
+  expect plan(edit shop, "CANCEL J1") == "ERR not_queued"
+  expect plan(edit shop, "RETIRE L1") == "ERR lathe_busy"
+  expect plan(edit shop, "LATHE L1 2 9 STEEL") == "ERR lathe_busy"
+  expect plan(edit shop, "LATHES") == "OK 2\nL1 2 20 STEEL J1\nL2 2 20 STEEL J2"
+}
+
+test "a confirmed job is never run again" {
+  var shop = shop_with_j1_on_l1()
+  for _ in 0..2 { expect ask(edit shop, "L1", "DONE J1") == "OK 0" }
+  expect ask(edit shop, "L1", "RETURN J1") == "ERR not_assigned"
+  expect plan(edit shop, "ADD J1 10 STEEL A") == "ERR job_exists"
+  expect plan(edit shop, "JOB J1") == "OK 1\nJ1 10 STEEL 0/3 A DONE L1"
+  expect next_job(edit shop, "L1", "A") == "J2"
+}
+
+test "a job that's handed back has its old place" {
+  var shop = shop_with_j1_on_l1()
+  expect ask(edit shop, "L1", "RETURN J1") == "OK 0"
+  expect ask(edit shop, "L1", "DONE J1") == "ERR not_assigned"
+  expect plan(edit shop, "QUEUE") == "OK 2\nJ1 10 STEEL 0/3\nJ2 10 STEEL 0/3"
+}
+
+test "a planner can stand in for a terminal" {
+  var shop = shop_with_j1_on_l1()
+  (command, status) = each(("DONE", "DONE L1"), ("RETURN", "QUEUED"))
+  expect plan(edit shop, "{command} J1") == "OK 0"
+  expect plan(edit shop, "JOB J1") == "OK 1\nJ1 10 STEEL 0/3 A {status}"
 }

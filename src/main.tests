@@ -44,7 +44,7 @@ test "lathes survive a power failure" {
     power_loss()
     start([])
     sign_in_planner("after")
-    expect send("after", "LATHES") == "OK 1\nL1 3 20.5 BRASS,STEEL"
+    expect send("after", "LATHES") == "OK 1\nL1 3 20.5 BRASS,STEEL -"
   })
 }
 

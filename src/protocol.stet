@@ -1,6 +1,6 @@
 // Parses a line into a request. README.md lists the commands.
 import ./rejection { Rejection }
-import ./shop { Diameter, JobName, Lathe, LatheName, Millimeters, Name, Needs, Positions }
+import ./shop { Diameter, JobName, Lathe, LatheName, Millimeters, Name, Needs, Positions, Tool }
 
 const default_skip_limit = 3
 
@@ -15,6 +15,9 @@ pub type Command =
   | retire(lathe: LatheName)
   | add(job: JobName, needs: Needs, skip_limit: Size)
   | cancel(job: JobName)
+  | next(mounted: Set<Tool>)
+  | confirm(job: JobName)
+  | hand_back(job: JobName)
 
 // Parses a connection's first line.
 pub fn parse_sign_in(line: [u8]) -> SignIn {
@@ -39,6 +42,10 @@ pub fn parse(line: [u8]) -> Request {
     ["ADD", job, diameter, material, tools, limit] =>
       :command(:add(parse_name(job), parse_needs(diameter, material, tools), parse_number(limit)))
     ["CANCEL", job] => :command(:cancel(parse_name(job)))
+    ["NEXT", "-"] => :command(:next(Set()))
+    ["NEXT", mounted] => :command(:next(parse_names(mounted, shop.max_positions)))
+    ["DONE", job] => :command(:confirm(parse_name(job)))
+    ["RETURN", job] => :command(:hand_back(parse_name(job)))
     ["LATHES"] => :query(:lathes)
     ["QUEUE"] => :query(:queue)
     ["JOB", job] => :query(:job(parse_name(job)))
@@ -48,7 +55,8 @@ pub fn parse(line: [u8]) -> Request {
 }
 
 fn is_command(word: Str) -> Bool {
-  word is "LATHE" | "RETIRE" | "ADD" | "CANCEL" | "LATHES" | "QUEUE" | "JOB"
+  word is "LATHE" | "RETIRE" | "ADD" | "CANCEL" | "NEXT" | "DONE" | "RETURN" | "LATHES" | "QUEUE"
+    | "JOB"
 }
 
 fn parse_lathe(positions: Str, max_diameter: Str, materials: Str) -> Lathe {

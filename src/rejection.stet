@@ -13,4 +13,8 @@ pub type Rejection =
   | no_such_job
   | job_exists
   | no_lathe_fits  // No lathe takes this diameter, material and number of tools.
-  | full           // The server has as many of these as it allows.
+  | lathe_busy     // The lathe has a job, and couldn't run it after this.
+  | not_queued
+  | not_assigned    // The job isn't assigned, or is assigned to another terminal's lathe.
+  | too_many_tools  // More tools were reported than the lathe has positions.
+  | full            // The server has as many of these as it allows.

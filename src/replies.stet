@@ -1,6 +1,7 @@
 // Writes replies. One that succeeds begins "OK n", where n is the number of lines that follow.
 import ./rejection { Rejection }
 import ./shop { Diameter, Job, JobName, Lathe, LatheName, Name }
+import ./state { Work }
 
 pub fn ok(lines: [Text] = []) -> Text {
   var reply = "OK {lines.size}"
@@ -11,8 +12,10 @@ pub fn ok(lines: [Text] = []) -> Text {
 
 pub fn rejected(reason: Rejection) -> Text { "ERR {reason.name}" }
 
-pub fn lathe_line(name: LatheName, lathe: Lathe) -> Text {
-  "{name} {lathe.positions} {diameter_word(lathe.max_diameter)} {names_word(lathe.materials)}"
+pub fn lathe_line(name: LatheName, lathe: Lathe, job: JobName?) -> Text {
+  diameter = diameter_word(lathe.max_diameter)
+  job_word: Str = job else "-"
+  "{name} {lathe.positions} {diameter} {names_word(lathe.materials)} {job_word}"
 }
 
 pub fn job_line(name: JobName, job: Job) -> Text {
@@ -28,6 +31,8 @@ pub fn job_details(name: JobName, job: Job) -> Text {
 
   "{job_line(name, job)} {names_word(job.needs.tools)} {status}"
 }
+
+pub fn work_lines(work: Work) -> List<Text> { ["RUN {job_line(work.name, work.job)}"] }
 
 fn diameter_word(diameter: Diameter) -> Text { diameter.text().without_trailing_zeros() }
 
