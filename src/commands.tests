@@ -102,3 +102,48 @@ test "a planner can stand in for a terminal" {
   expect plan(edit shop, "{command} J1") == "OK 0"
   expect plan(edit shop, "JOB J1") == "OK 1\nJ1 10 STEEL 0/3 A {status}"
 }
+
+// ## Skips
+
+// Asks for work and confirms it, and returns the job's name.
+fn run_job(edit shop: State, lathe: LatheName, mounted: Str) -> Text {
+  job = next_job(edit shop, lathe, mounted)
+  expect ask(edit shop, lathe, "DONE {job}") == "OK 0"
+  job
+}
+
+test "an awkward job is passed over exactly as often as its limit allows" {
+  limit = each(0..4)
+  var shop = shop_with(["LATHE L1 2 20 STEEL", "ADD AWKWARD 10 STEEL C,D {limit}"])
+  for i in 0..5 { expect plan(edit shop, "ADD EASY{i} 10 STEEL A") == "OK 0" }
+  for i in 0..limit { expect run_job(edit shop, "L1", "A") == "EASY{i}" }
+  expect run_job(edit shop, "L1", "A") == "AWKWARD"
+}
+
+test "only an older job that the lathe could have run gets a skip, and only one" {
+  var shop = shop_with([
+    "LATHE L1 2 20 STEEL",
+    "LATHE L2 2 40 STEEL",
+    "ADD WIDE 30 STEEL A 0",
+    "ADD OLDER 10 STEEL B",
+    "ADD EASY 10 STEEL A",
+    "ADD NEWER 10 STEEL B",
+  ])
+  for _ in 0..2 { expect next_job(edit shop, "L1", "A") == "EASY" }
+  expect plan(edit shop, "QUEUE")
+    == "OK 3\nWIDE 30 STEEL 0/0\nOLDER 10 STEEL 1/3\nNEWER 10 STEEL 0/3"
+}
+
+test "jobs that reach their limits together go oldest first, and stay due if handed back" {
+  var shop = shop_with([
+    "LATHE L1 2 20 STEEL",
+    "ADD FIRST 10 STEEL B,C 1",
+    "ADD SECOND 10 STEEL B 1",
+    "ADD EASY1 10 STEEL A",
+    "ADD EASY2 10 STEEL A",
+  ])
+  expect run_job(edit shop, "L1", "A") == "EASY1"
+  expect next_job(edit shop, "L1", "A") == "FIRST"
+  expect ask(edit shop, "L1", "RETURN FIRST") == "OK 0"
+  for job in ["FIRST", "SECOND", "EASY2"] { expect run_job(edit shop, "L1", "A") == job }
+}

@@ -1,12 +1,21 @@
 // Decides which job a lathe gets.
 import ./shop { Job, Lathe, Tool }
 
-// Returns a place in the queue, which is oldest first.
-pub fn choose(queue: [Job], lathe: Lathe, mounted: Set<Tool>) -> Int? {
+// These are places in the queue.
+pub data Choice { chosen: Int, passed_over: List<Int> }
+
+// The queue is oldest first.
+pub fn choose(queue: [Job], lathe: Lathe, mounted: Set<Tool>) -> Choice? {
   var candidates = List<Int>()
   for at, job in queue {
     if lathe.fits(job.needs) { candidates.push(at) }
   }
 
-  candidates.min_by(at => queue[at].needs.tools.count(tool => not mounted.has(tool)))
+  chosen = try candidates.min_by(at => rank(queue[at], mounted))
+  Choice { chosen, passed_over: candidates.filter(at => at < chosen) }
+}
+
+// The job with the lowest rank goes first, and the oldest wins a tie.
+fn rank(job: Job, mounted: Set<Tool>) -> Int {
+  if job.is_due() { -1 } else { job.needs.tools.count(tool => not mounted.has(tool)) }
 }

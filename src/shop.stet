@@ -42,3 +42,6 @@ pub data Job {
   skips: Size = 0,  // How often it has been passed over for a younger job.
   status: Status = :queued,
 } where skips <= skip_limit
+
+// A job that's due may not be passed over again.
+pub fn Job.is_due(self) -> Bool { @skips == @skip_limit }

@@ -104,8 +104,13 @@ pub fn State.next_work(edit self, lathe_name: LatheName, mounted: Set<Tool>) -> 
 
 fn State.assign_job(edit self, lathe_name: LatheName, lathe: Lathe, mounted: Set<Tool>) {
   queue = @queue()
-  chosen = dispatch.choose(queue.map(((_, job)) => job), lathe, mounted) else return
-  (name, job) = queue[chosen]
+  choice = dispatch.choose(queue.map(((_, job)) => job), lathe, mounted) else return
+  for at in choice.passed_over {
+    (name, job) = queue[at]
+    @jobs.put(name, Job { ..job, skips: job.skips + 1 })
+  }
+
+  (name, job) = queue[choice.chosen]
   @jobs.put(name, Job { ..job, status: :assigned(lathe_name) })
 }
 
