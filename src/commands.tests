@@ -147,3 +147,37 @@ test "jobs that reach their limits together go oldest first, and stay due if han
   expect ask(edit shop, "L1", "RETURN FIRST") == "OK 0"
   for job in ["FIRST", "SECOND", "EASY2"] { expect run_job(edit shop, "L1", "A") == job }
 }
+
+// ## Swaps
+
+// Asks for work, and returns the tool changes.
+fn changes_for(edit shop: State, lathe: LatheName, mounted: Str) -> Text {
+  ask(edit shop, lathe, "NEXT {mounted}").lines()[2..].join("; ")
+}
+
+test "empty positions are used before a tool comes out" {
+  var shop = shop_with(["LATHE L1 3 20 STEEL", "ADD J 10 STEEL C,D"])
+  expect ask(edit shop, "L1", "NEXT A,B") == "OK 3\nRUN J 10 STEEL 0/3\nSWAP B C\nLOAD D"
+
+  // Asking again partway through gives what's left to do.
+  expect changes_for(edit shop, "L1", "A,C") == "LOAD D"
+  expect changes_for(edit shop, "L1", "A,C,D") == ""
+}
+
+test "the tool that stays is the one that's likely to be wanted soonest" {
+  (older, newer, changes) = each(
+    ("10 STEEL A", "10 STEEL E", "SWAP B C"),        // Nothing wants B.
+    ("10 STEEL B", "10 STEEL A", "SWAP A C"),        // The older job will go first.
+    ("10 STEEL A,E", "10 STEEL B,C", "SWAP A C"),    // The newer needs fewer changes.
+    ("10 STEEL A,C", "10 STEEL B,E 0", "SWAP A C"),  // The newer is due.
+    ("30 STEEL A", "10 STEEL B,E", "SWAP A C"),      // The older is for another lathe.
+  )
+  var shop = shop_with([
+    "LATHE L1 2 20 STEEL",
+    "LATHE L2 2 40 STEEL",
+    "ADD NOW 10 STEEL C 0",
+    "ADD OLDER {older}",
+    "ADD NEWER {newer}",
+  ])
+  expect changes_for(edit shop, "L1", "A,B") == changes
+}

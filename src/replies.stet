@@ -1,5 +1,6 @@
 // Writes replies. One that succeeds begins "OK n", where n is the number of lines that follow.
 import ./rejection { Rejection }
+import ./setup { Setup }
 import ./shop { Diameter, Job, JobName, Lathe, LatheName, Name }
 import ./state { Work }
 
@@ -32,7 +33,17 @@ pub fn job_details(name: JobName, job: Job) -> Text {
   "{job_line(name, job)} {names_word(job.needs.tools)} {status}"
 }
 
-pub fn work_lines(work: Work) -> List<Text> { ["RUN {job_line(work.name, work.job)}"] }
+// Returns a line for the job, and then one for each tool change.
+pub fn work_lines(work: Work) -> List<Text> {
+  Setup { unload, load } = work.setup
+  swaps = min(unload.size, load.size)
+  var lines: List<Text> = ["RUN {job_line(work.name, work.job)}"]
+  for i in 0..swaps { lines.push("SWAP {unload[i]} {load[i]}") }
+  for tool in unload[swaps..] { lines.push("UNLOAD {tool}") }
+  for tool in load[swaps..] { lines.push("LOAD {tool}") }
+
+  lines
+}
 
 fn diameter_word(diameter: Diameter) -> Text { diameter.text().without_trailing_zeros() }
 

@@ -4,6 +4,7 @@ import server/saved_state
 import server/store
 import ./dispatch
 import ./rejection { Rejection }
+import ./setup { Setup }
 import ./shop { Job, JobName, Lathe, LatheName, Needs, Status, Tool }
 
 const max_lathes = 200
@@ -88,7 +89,7 @@ pub fn State.cancel_job(edit self, name: JobName) {
 
 // ## Assignments
 
-pub data Work { name: JobName, job: Job }
+pub data Work { name: JobName, job: Job, setup: Setup }
 
 pub fn State.job_on(self, lathe: LatheName) -> (JobName, Job)? { @jobs.find(it => it.lathe, lathe) }
 
@@ -99,7 +100,9 @@ pub fn State.next_work(edit self, lathe_name: LatheName, mounted: Set<Tool>) -> 
   if @job_on(lathe_name) is none { @assign_job(lathe_name, lathe, mounted) }
 
   (name, job) = try @job_on(lathe_name)
-  Work { name, job }
+  queue = @queue().map(((_, queued)) => queued)
+  upcoming = dispatch.forecast(queue, lathe, mounted.union(job.needs.tools))
+  Work { name, job, setup: setup.plan(lathe.positions, mounted, job.needs.tools, upcoming) }
 }
 
 fn State.assign_job(edit self, lathe_name: LatheName, lathe: Lathe, mounted: Set<Tool>) {
