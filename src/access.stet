@@ -50,7 +50,8 @@ fn owner_of(socket: net.Conn, token: Str, tokens: config.Tokens) -> Text {
 // Anyone who has signed in may make a query.
 pub fn Caller.may_run(self, command: Command) -> Bool {
   match command {
-    :set_lathe(_, _) | :retire(_) | :add(_, _, _) | :cancel(_) => self is :planner
+    :set_lathe(_, _) | :retire(_) | :share(_) | :unshare(_) | :add(_, _, _) | :cancel(_) =>
+      self is :planner
     :next(_) => self is :terminal(_)
     :confirm(_) | :hand_back(_) => true
   }

@@ -10,6 +10,8 @@ pub fn run(edit state: State, caller: Caller, command: Command) -> Text {
   match command {
     :set_lathe(name, lathe) => state.set_lathe(name, lathe)
     :retire(lathe) => state.retire_lathe(lathe)
+    :share(tool) => state.share_tool(tool)
+    :unshare(tool) => state.unshare_tool(tool)
     :add(job, needs, skip_limit) => state.add_job(job, needs, skip_limit)
     :cancel(job) => state.cancel_job(job)
     :confirm(job) => state.confirm(job, caller.lathe())
@@ -29,6 +31,7 @@ pub fn answer(state: State, query: Query) -> Text {
   lines = match query {
     :lathes => state.lathes.all()
       .map(row => replies.lathe_line(row.key(), row.value(), state.job_on(row.key())?.0))
+    :tools => state.shared_tools.all().map(row => "{row.key()}")
     :queue => state.queue().map(((name, job)) => replies.job_line(name, job))
     :job(name) => [replies.job_details(name, state.job(name))]
   }

@@ -181,3 +181,70 @@ test "the tool that stays is the one that's likely to be wanted soonest" {
   ])
   expect changes_for(edit shop, "L1", "A,B") == changes
 }
+
+// ## Shared tools
+
+// X and Y are shared, and only BIG takes bars over 20 mm.
+fn sharing_shop(jobs: [Str]) -> State {
+  lathes = ["LATHE L1 3 20 STEEL", "LATHE L2 3 20 STEEL", "LATHE BIG 3 40 STEEL"]
+  shop_with(lathes[..] + ["SHARE X", "SHARE Y"] + jobs)
+}
+
+test "a job waits for a shared tool until the job that has it ends" {
+  limit = each(0, 3)
+  var shop = sharing_shop(["ADD J1 10 STEEL X {limit}", "ADD J2 10 STEEL x {limit}"])
+  expect next_job(edit shop, "L1", "-") == "J1"
+  expect next_job(edit shop, "L2", each("-", "X")) == ""
+  expect ask(edit shop, "L1", "{each("DONE", "RETURN")} J1") == "OK 0"
+  expect changes_for(edit shop, "L2", "-") == "LOAD X"
+}
+
+test "a tool can't become shared while two lathes are using it" {
+  var shop = sharing_shop(["ADD J1 10 STEEL A", "ADD J2 10 STEEL A"])
+  expect next_job(edit shop, "L1", "-") == "J1"
+  expect next_job(edit shop, "L2", "-") == "J2"
+  expect plan(edit shop, "SHARE A") == "ERR tool_busy"
+
+  expect ask(edit shop, "L2", "RETURN J2") == "OK 0"
+  expect plan(edit shop, "SHARE A") == "OK 0"
+  expect next_job(edit shop, "L2", "-") == ""
+
+  expect plan(edit shop, "UNSHARE A") == "OK 0"
+  expect plan(edit shop, "UNSHARE A") == "ERR not_shared"
+  expect next_job(edit shop, "L2", "-") == "J2"
+}
+
+test "a shared tool comes out if the job doesn't need it, which counts as a change" {
+  var shop = sharing_shop(["ADD WITHOUT 10 STEEL A", "ADD WITH 10 STEEL X"])
+  expect run_job(edit shop, "L1", "A,X") == "WITH"
+  expect changes_for(edit shop, "L1", "A,X") == "UNLOAD X"
+}
+
+test "younger jobs can't starve one that needs two shared tools by taking turns with them" {
+  var shop = sharing_shop([
+    "ADD BOTH 30 STEEL X,Y 2",
+    "ADD X1 10 STEEL X",
+    "ADD Y1 10 STEEL Y",
+    "ADD X2 10 STEEL X",
+  ])
+  expect next_job(edit shop, "L1", "X") == "X1"
+  expect next_job(edit shop, "L2", "Y") == "Y1"
+  expect next_job(edit shop, "BIG", "-") == ""
+
+  // BOTH is now due, so X is reserved, even against a younger job that's due too.
+  expect ask(edit shop, "L1", "DONE X1") == "OK 0"
+  expect plan(edit shop, "ADD RUSH 10 STEEL X 0") == "OK 0"
+  expect next_job(edit shop, "L1", "X") == ""
+
+  expect ask(edit shop, "L2", "DONE Y1") == "OK 0"
+  expect run_job(edit shop, "BIG", "-") == "BOTH"
+  expect next_job(edit shop, "L1", "-") == "RUSH"
+}
+
+test "a job that has lost its only lathe reserves nothing" {
+  var shop = sharing_shop(["ADD WIDE 30 STEEL X 0", "ADD NARROW 10 STEEL X"])
+  expect next_job(edit shop, "L1", "-") == ""
+  expect plan(edit shop, "RETIRE BIG") == "OK 0"
+  expect next_job(edit shop, "L1", "-") == "NARROW"
+  expect plan(edit shop, "QUEUE") == "OK 1\nWIDE 30 STEEL 0/0"
+}

@@ -8,11 +8,13 @@ pub type SignIn = planner(token: Text) | terminal(token: Text)
 
 pub type Request = query(Query) | command(Command)
 
-pub type Query = lathes | queue | job(JobName)
+pub type Query = lathes | tools | queue | job(JobName)
 
 pub type Command =
   | set_lathe(name: LatheName, lathe: Lathe)
   | retire(lathe: LatheName)
+  | share(tool: Tool)
+  | unshare(tool: Tool)
   | add(job: JobName, needs: Needs, skip_limit: Size)
   | cancel(job: JobName)
   | next(mounted: Set<Tool>)
@@ -37,6 +39,8 @@ pub fn parse(line: [u8]) -> Request {
     ["LATHE", name, positions, max_diameter, materials] =>
       :command(:set_lathe(parse_name(name), parse_lathe(positions, max_diameter, materials)))
     ["RETIRE", lathe] => :command(:retire(parse_name(lathe)))
+    ["SHARE", tool] => :command(:share(parse_name(tool)))
+    ["UNSHARE", tool] => :command(:unshare(parse_name(tool)))
     ["ADD", job, diameter, material, tools] =>
       :command(:add(parse_name(job), parse_needs(diameter, material, tools), default_skip_limit))
     ["ADD", job, diameter, material, tools, limit] =>
@@ -47,6 +51,7 @@ pub fn parse(line: [u8]) -> Request {
     ["DONE", job] => :command(:confirm(parse_name(job)))
     ["RETURN", job] => :command(:hand_back(parse_name(job)))
     ["LATHES"] => :query(:lathes)
+    ["TOOLS"] => :query(:tools)
     ["QUEUE"] => :query(:queue)
     ["JOB", job] => :query(:job(parse_name(job)))
     [word, ..] if is_command(word) => fail Rejection.bad_arguments
@@ -55,8 +60,8 @@ pub fn parse(line: [u8]) -> Request {
 }
 
 fn is_command(word: Str) -> Bool {
-  word is "LATHE" | "RETIRE" | "ADD" | "CANCEL" | "NEXT" | "DONE" | "RETURN" | "LATHES" | "QUEUE"
-    | "JOB"
+  word is "LATHE" | "RETIRE" | "SHARE" | "UNSHARE" | "ADD" | "CANCEL" | "NEXT" | "DONE" | "RETURN"
+    | "LATHES" | "TOOLS" | "QUEUE" | "JOB"
 }
 
 fn parse_lathe(positions: Str, max_diameter: Str, materials: Str) -> Lathe {

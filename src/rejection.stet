@@ -17,4 +17,6 @@ pub type Rejection =
   | not_queued
   | not_assigned    // The job isn't assigned, or is assigned to another terminal's lathe.
   | too_many_tools  // More tools were reported than the lathe has positions.
-  | full            // The server has as many of these as it allows.
+  | not_shared
+  | tool_busy  // The tool can't be shared while several lathes have jobs that need it.
+  | full       // The server has as many of these as it allows.

@@ -2,13 +2,16 @@
 // discarded if the change fails.
 import server/saved_state
 import server/store
-import ./dispatch
+import ./dispatch { Floor }
 import ./rejection { Rejection }
 import ./setup { Setup }
 import ./shop { Job, JobName, Lathe, LatheName, Needs, Status, Tool }
 
 const max_lathes = 200
 const max_queued_jobs = 5_000
+const max_shared_tools = 1_000
+
+pub data SharedTool {}
 
 pub data JobIndexes { queue: store.Index<Int>, lathe: store.Index<LatheName> }
 
@@ -25,6 +28,7 @@ pub JobIndexes is store.Indexes<JobName, Job> {
 pub type State {
   pub readonly lathes: store.Table<LatheName, Lathe> = store.Table(),
   jobs: store.Table<JobName, Job, store.InMemory, JobIndexes> = store.Table(),
+  pub readonly shared_tools: store.Table<Tool, SharedTool> = store.Table(),
   arrivals: Int = 0,
 }
 
@@ -40,6 +44,7 @@ pub State is saved_state.Stored {
     in_order =
       after.jobs.all_changes(before.jobs, (_, was, now) => may_follow(was?.status, now?.status))
     tx.guard_rule("a job stays with its lathe until it's confirmed or handed back", in_order)
+    tx.guard_rule("a shared tool is assigned to one lathe at most", not after.has_tool_conflict())
   }
 }
 
@@ -50,6 +55,17 @@ fn may_follow(was: Status?, now: Status?) -> Bool {
     (some(:assigned(lathe)), some(:done(maker))) => maker == lathe
     else => was == now
   }
+}
+
+fn State.has_tool_conflict(self) -> Bool {
+  var seen = Set<Tool>()
+  for job in @assigned_jobs() {
+    for tool in job.needs.tools {
+      if @shared_tools.has(tool) and not seen.add(tool) { return true }
+    }
+  }
+
+  false
 }
 
 // ## Lathes
@@ -65,6 +81,20 @@ pub fn State.retire_lathe(edit self, name: LatheName) {
   if not @lathes.has(name) { fail Rejection.no_such_lathe }
   if @job_on(name) is not none { fail Rejection.lathe_busy }
   @lathes.remove(name)
+}
+
+// ## Shared tools
+
+pub fn State.share_tool(edit self, tool: Tool) {
+  if @shared_tools.has(tool) { return }
+  if @shared_tools.size() >= max_shared_tools { fail Rejection.full }
+  if @assigned_jobs().count(job => job.needs.tools.has(tool)) > 1 { fail Rejection.tool_busy }
+  @shared_tools.insert(tool, SharedTool {})
+}
+
+pub fn State.unshare_tool(edit self, tool: Tool) {
+  if not @shared_tools.has(tool) { fail Rejection.not_shared }
+  @shared_tools.remove(tool)
 }
 
 // ## The queue
@@ -93,6 +123,24 @@ pub data Work { name: JobName, job: Job, setup: Setup }
 
 pub fn State.job_on(self, lathe: LatheName) -> (JobName, Job)? { @jobs.find(it => it.lathe, lathe) }
 
+fn State.assigned_jobs(self) -> List<Job> { @jobs.all_by(it => it.lathe).values() }
+
+fn State.tools_in_use(self) -> Set<Tool> {
+  var tools = Set<Tool>()
+  for job in @assigned_jobs() { tools.add_all(job.needs.tools) }
+
+  tools
+}
+
+fn State.floor(self) -> Floor {
+  Floor {
+    queue: @queue().map(((_, job)) => job),
+    lathes: @lathes.all().values(),
+    shared_tools: Set.of(@shared_tools.all().keys()),
+    tools_in_use: @tools_in_use(),
+  }
+}
+
 // A lathe that already has a job gets the same one, so it's safe to ask again after a lost reply.
 pub fn State.next_work(edit self, lathe_name: LatheName, mounted: Set<Tool>) -> Work? {
   lathe = @lathes.get(lathe_name) else fail Rejection.no_such_lathe
@@ -100,14 +148,15 @@ pub fn State.next_work(edit self, lathe_name: LatheName, mounted: Set<Tool>) -> 
   if @job_on(lathe_name) is none { @assign_job(lathe_name, lathe, mounted) }
 
   (name, job) = try @job_on(lathe_name)
-  queue = @queue().map(((_, queued)) => queued)
-  upcoming = dispatch.forecast(queue, lathe, mounted.union(job.needs.tools))
-  Work { name, job, setup: setup.plan(lathe.positions, mounted, job.needs.tools, upcoming) }
+  floor = @floor()
+  upcoming = floor.forecast(lathe, mounted.union(job.needs.tools))
+  changes = setup.plan(lathe.positions, mounted, job.needs.tools, floor.shared_tools, upcoming)
+  Work { name, job, setup: changes }
 }
 
 fn State.assign_job(edit self, lathe_name: LatheName, lathe: Lathe, mounted: Set<Tool>) {
+  choice = @floor().choose(lathe, mounted) else return
   queue = @queue()
-  choice = dispatch.choose(queue.map(((_, job)) => job), lathe, mounted) else return
   for at in choice.passed_over {
     (name, job) = queue[at]
     @jobs.put(name, Job { ..job, skips: job.skips + 1 })
