@@ -31,7 +31,7 @@ pub fn answer(state: State, query: Query) -> Text {
   lines = match query {
     :lathes => state.lathes.all()
       .map(row => replies.lathe_line(row.key(), row.value(), state.job_on(row.key())?.0))
-    :tools => state.shared_tools.all().map(row => "{row.key()}")
+    :tools => state.shared_tools.all().map(row => replies.tool_line(row.key(), row.value()))
     :queue => state.queue().map(((name, job)) => replies.job_line(name, job))
     :job(name) => [replies.job_details(name, state.job(name))]
   }

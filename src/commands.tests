@@ -195,8 +195,23 @@ test "a job waits for a shared tool until the job that has it ends" {
   var shop = sharing_shop(["ADD J1 10 STEEL X {limit}", "ADD J2 10 STEEL x {limit}"])
   expect next_job(edit shop, "L1", "-") == "J1"
   expect next_job(edit shop, "L2", each("-", "X")) == ""
-  expect ask(edit shop, "L1", "{each("DONE", "RETURN")} J1") == "OK 0"
-  expect changes_for(edit shop, "L2", "-") == "LOAD X"
+
+  (ending, changes) = each(("DONE", "LOAD X FROM L1"), ("RETURN", "LOAD X"))
+  expect ask(edit shop, "L1", "{ending} J1") == "OK 0"
+  expect changes_for(edit shop, "L2", "-") == changes
+}
+
+test "a shared tool is looked for on the lathe that last reported it" {
+  var shop = sharing_shop([])
+  expect next_job(edit shop, "L1", "X,Y") == ""
+  expect next_job(edit shop, "L1", "X") == ""
+  expect plan(edit shop, "SHARE X") == "OK 0"
+  expect plan(edit shop, "TOOLS") == "OK 2\nX L1\nY -"
+
+  expect plan(edit shop, "ADD J 10 STEEL X,Y") == "OK 0"
+  for _ in 0..2 {
+    expect changes_for(edit shop, "L2", "A,B") == "SWAP B X FROM L1; LOAD Y"
+  }
 }
 
 test "a tool can't become shared while two lathes are using it" {

@@ -1,8 +1,8 @@
 // Writes replies. One that succeeds begins "OK n", where n is the number of lines that follow.
 import ./rejection { Rejection }
 import ./setup { Setup }
-import ./shop { Diameter, Job, JobName, Lathe, LatheName, Name }
-import ./state { Work }
+import ./shop { Diameter, Job, JobName, Lathe, LatheName, Name, Tool }
+import ./state { SharedTool, Work }
 
 pub fn ok(lines: [Text] = []) -> Text {
   var reply = "OK {lines.size}"
@@ -15,8 +15,11 @@ pub fn rejected(reason: Rejection) -> Text { "ERR {reason.name}" }
 
 pub fn lathe_line(name: LatheName, lathe: Lathe, job: JobName?) -> Text {
   diameter = diameter_word(lathe.max_diameter)
-  job_word: Str = job else "-"
-  "{name} {lathe.positions} {diameter} {names_word(lathe.materials)} {job_word}"
+  "{name} {lathe.positions} {diameter} {names_word(lathe.materials)} {name_word(job)}"
+}
+
+pub fn tool_line(tool: Tool, shared: SharedTool) -> Text {
+  "{tool} {name_word(shared.last_seen_on)}"
 }
 
 pub fn job_line(name: JobName, job: Job) -> Text {
@@ -38,12 +41,18 @@ pub fn work_lines(work: Work) -> List<Text> {
   Setup { unload, load } = work.setup
   swaps = min(unload.size, load.size)
   var lines: List<Text> = ["RUN {job_line(work.name, work.job)}"]
-  for i in 0..swaps { lines.push("SWAP {unload[i]} {load[i]}") }
+  for i in 0..swaps { lines.push("SWAP {unload[i]} {tool_to_load(work, load[i])}") }
   for tool in unload[swaps..] { lines.push("UNLOAD {tool}") }
-  for tool in load[swaps..] { lines.push("LOAD {tool}") }
+  for tool in load[swaps..] { lines.push("LOAD {tool_to_load(work, tool)}") }
 
   lines
 }
+
+fn tool_to_load(work: Work, tool: Tool) -> Text {
+  if work.fetch_from.get(tool) is some(lathe) { "{tool} FROM {lathe}" } else { tool }
+}
+
+fn name_word(name: Name?) -> Str { name else "-" }
 
 fn diameter_word(diameter: Diameter) -> Text { diameter.text().without_trailing_zeros() }
 

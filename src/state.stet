@@ -11,7 +11,9 @@ const max_lathes = 200
 const max_queued_jobs = 5_000
 const max_shared_tools = 1_000
 
-pub data SharedTool {}
+// A shared tool stays in its lathe after a job ends, so the next operator has to be told where it
+// is. This is only a hint, and doesn't decide who may use the tool.
+pub data SharedTool { last_seen_on: LatheName? = none }
 
 pub data JobIndexes { queue: store.Index<Int>, lathe: store.Index<LatheName> }
 
@@ -97,6 +99,29 @@ pub fn State.unshare_tool(edit self, tool: Tool) {
   @shared_tools.remove(tool)
 }
 
+// Records that these tools, and no other shared ones, are on the lathe.
+fn State.record_sighting(edit self, lathe: LatheName, mounted: Set<Tool>) {
+  for (tool, shared) in @shared_tools.all().to_list() {
+    was_here = shared.last_seen_on == lathe
+    if mounted.has(tool) and not was_here {
+      @shared_tools.put(tool, SharedTool { last_seen_on: lathe })
+    } else if was_here and not mounted.has(tool) {
+      @shared_tools.put(tool, SharedTool { last_seen_on: none })
+    }
+  }
+}
+
+fn State.find_elsewhere(self, tools: [Tool], here: LatheName) -> Map<Tool, LatheName> {
+  var places = Map<Tool, LatheName>()
+  for tool in tools {
+    if @shared_tools.get(tool)?.last_seen_on is some(lathe) and lathe != here {
+      places[tool] = lathe
+    }
+  }
+
+  places
+}
+
 // ## The queue
 
 pub fn State.job(self, name: JobName) -> Job { @jobs.get(name) else fail Rejection.no_such_job }
@@ -119,7 +144,12 @@ pub fn State.cancel_job(edit self, name: JobName) {
 
 // ## Assignments
 
-pub data Work { name: JobName, job: Job, setup: Setup }
+pub data Work {
+  name: JobName,
+  job: Job,
+  setup: Setup,
+  fetch_from: Map<Tool, LatheName>,  // for each tool to load that was left on another lathe
+}
 
 pub fn State.job_on(self, lathe: LatheName) -> (JobName, Job)? { @jobs.find(it => it.lathe, lathe) }
 
@@ -145,13 +175,14 @@ fn State.floor(self) -> Floor {
 pub fn State.next_work(edit self, lathe_name: LatheName, mounted: Set<Tool>) -> Work? {
   lathe = @lathes.get(lathe_name) else fail Rejection.no_such_lathe
   if mounted.size > lathe.positions { fail Rejection.too_many_tools }
+  @record_sighting(lathe_name, mounted)
   if @job_on(lathe_name) is none { @assign_job(lathe_name, lathe, mounted) }
 
   (name, job) = try @job_on(lathe_name)
   floor = @floor()
   upcoming = floor.forecast(lathe, mounted.union(job.needs.tools))
   changes = setup.plan(lathe.positions, mounted, job.needs.tools, floor.shared_tools, upcoming)
-  Work { name, job, setup: changes }
+  Work { name, job, setup: changes, fetch_from: @find_elsewhere(changes.load, lathe_name) }
 }
 
 fn State.assign_job(edit self, lathe_name: LatheName, lathe: Lathe, mounted: Set<Tool>) {
@@ -171,8 +202,11 @@ fn State.assign_job(edit self, lathe_name: LatheName, lathe: Lathe, mounted: Set
 pub fn State.confirm(edit self, name: JobName, by: LatheName?) {
   job = @job(name)
   match job.status {
-    :assigned(lathe) | :done(lathe) if acts_for(by, lathe) =>
+    :assigned(lathe) if acts_for(by, lathe) => {
       @jobs.put(name, Job { ..job, status: :done(lathe) })
+      @record_sighting(lathe, job.needs.tools)
+    }
+    :done(lathe) if acts_for(by, lathe) => {}
     else => fail Rejection.not_assigned
   }
 }
