@@ -1,5 +1,8 @@
 // These tests run the real main on a simulated network, disk and clock.
-import server/scenarios { checkpoint, kill, power_loss, start, write_bytes }
+import tasks
+import server/scenarios {
+  checkpoint, close, kill, power_loss, set_disk_fault, start, wait, write_bytes,
+}
 
 with scenarios
 
@@ -96,5 +99,80 @@ test "the server doesn't start with a token for two roles, or for a lathe that c
     since = checkpoint()
     start([setting])
     expect since.exit_codes() == [2]
+  })
+}
+
+// ## Races and failures
+
+const lathes: List<Text> = ["L1", "L2", "L3"]
+
+// Sets up three lathes with their terminals, the shared tool X, and these jobs.
+fn open_shop(jobs: [Str]) {
+  for lathe in lathes {
+    expect send("ann", "LATHE {lathe} 3 20 STEEL") == "OK 0"
+    sign_in_terminal(lathe)
+  }
+
+  expect send("ann", "SHARE X") == "OK 0"
+  for job in jobs { expect send("ann", "ADD {job}") == "OK 0" }
+}
+
+test "of lathes that ask at once, one gets each job, and one the shared tool" {
+  with_server(() => {
+    open_shop(["J1 9 STEEL X", "J2 9 STEEL X", "J3 9 STEEL A"])
+    replies = simulate(only: [], () => tasks.map(lathes, lathe => send(lathe, "NEXT -")))
+    expect replies.sorted()
+      == ["OK 0", "OK 2\nRUN J1 9 STEEL 0/3\nLOAD X", "OK 2\nRUN J3 9 STEEL 0/3\nLOAD A"]
+  })
+}
+
+test "a tool is either shared or given to a second lathe, when both are tried at once" {
+  with_server(() => {
+    open_shop(["J1 9 STEEL A", "J2 9 STEEL A"])
+    expect send("L1", "NEXT A") == "OK 1\nRUN J1 9 STEEL 0/3"
+    replies =
+      simulate(only: [], () => tasks.all(() => send("ann", "SHARE A"), () => send("L2", "NEXT A")))
+    expect replies is ("OK 0", "OK 0") | ("ERR tool_busy", "OK 1\nRUN J2 9 STEEL 0/3")
+  })
+}
+
+test "assignments and skips outlast a dropped connection, a long wait and a power failure" {
+  with_server(() => {
+    open_shop(["OLD 9 STEEL X,B 1", "NEW 9 STEEL X"])
+    expect send("L1", "NEXT X") == "OK 1\nRUN NEW 9 STEEL 0/3"
+    for lathe in lathes { close(lathe) }
+    wait(72h)
+    power_loss()
+    start([])
+
+    for lathe in lathes { sign_in_terminal(lathe) }
+    expect send("L2", "NEXT B") == "OK 0"
+    expect send("L1", "DONE NEW") == "OK 0"
+    expect send("L2", "NEXT B") == "OK 2\nRUN OLD 9 STEEL 1/1\nLOAD X FROM L1"
+  })
+}
+
+test "whatever fails, a job that was given out stays assigned, and a retry counts no second skip" {
+  with_server(() => {
+    open_shop(["OLD 9 STEEL B", "NEW 9 STEEL A"])
+    reply = simulate(() => send("L1", "NEXT A"))
+
+    close("L1")
+    sign_in_terminal("L1")
+    if reply.starts_with("OK") { expect send("L1", "JOB NEW").ends_with("ASSIGNED L1") }
+    if reply == "ERR not_saved" { expect send("L1", "JOB NEW").ends_with("QUEUED") }
+
+    expect send("L1", "NEXT A") == "OK 1\nRUN NEW 9 STEEL 0/3"
+    expect send("L1", "QUEUE") == "OK 1\nOLD 9 STEEL 1/3"
+  })
+}
+
+test "no job is given out while the disk is full" {
+  with_server(() => {
+    open_shop(["J 9 STEEL A"])
+    set_disk_fault(:full)
+    expect send("L1", "NEXT A") == "ERR not_saved"
+    set_disk_fault(:ok)
+    expect send("L2", "NEXT A") == "OK 1\nRUN J 9 STEEL 0/3"
   })
 }
