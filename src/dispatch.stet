@@ -14,11 +14,60 @@ pub data Floor {
 pub data Choice { chosen: Int, passed_over: List<Int> }
 
 pub fn Floor.choose(self, lathe: Lathe, mounted: Set<Tool>) -> Choice? {
+  // The lathe gets a job that it can start, if there is one.
+  claim if result is some(choice) {
+    0 <= choice.chosen < @queue.size and @can_start(lathe, choice.chosen)
+  }
+
+  claim if result is none {
+    every at in 0..@queue.size { not @can_start(lathe, at) }
+  }
+
+  // If it can start a job that's due, it gets the oldest of those. Otherwise it gets the one with
+  // the fewest changes.
+  claim if result is some(choice) {
+    every at in 0..@queue.size {
+      if @can_start(lathe, at) { @goes_before(choice.chosen, at, mounted) }
+    }
+  }
+
+  // Every skip is reported, and none is of a job at its limit.
+  claim if result is some(choice) {
+    every at in 0..choice.chosen {
+      if @loses_to(lathe, at, choice.chosen) { choice.passed_over.has(at) }
+    }
+  }
+
+  claim if result is some(choice) {
+    every at in choice.passed_over {
+      0 <= at < choice.chosen and @loses_to(lathe, at, choice.chosen) and not at_limit(@queue[at])
+    }
+  }
+
+  // Whatever those rules say, no operator is sent for a shared tool that another lathe is using,
+  // and no job stays queued behind a younger one, or beside an idle lathe, when it's due and waits
+  // for no tool.
+  claim if result is some(choice) {
+    every tool in @queue[choice.chosen].needs.tools {
+      not (@shared_tools.has(tool) and @tools_in_use.has(tool))
+    }
+  }
+
+  claim every at, job in @queue {
+    if at_limit(job) and can_make(lathe, job) and not job.needs.tools.has_any(@shared_tools) {
+      result is some(choice) and choice.chosen <= at
+    }
+  }
+
   is_capable = @capabilities(lathe)
   chosen = try @best_job(is_capable, mounted)
   taken = @queue[chosen].needs.tools.intersection(@shared_tools)
   var passed_over = List<Int>()
   for at in 0..chosen {
+    invariant every older in passed_over {
+      0 <= older < chosen and @loses_to(lathe, older, chosen) and not at_limit(@queue[older])
+    }
+
     job = @queue[at]
     loses_tool = job.needs.tools.has_any(taken) and @has_lathe_for(job)
     if is_capable[at] or loses_tool { passed_over.push(at) }
@@ -30,8 +79,14 @@ pub fn Floor.choose(self, lathe: Lathe, mounted: Set<Tool>) -> Choice? {
 // Says of each queued job whether the lathe could start it now. A job that's due reserves its
 // shared tools, or younger jobs could keep them busy forever.
 fn Floor.capabilities(self, lathe: Lathe) -> List<Bool> {
+  claim result.size == @queue.size
+  claim every at in 0..@queue.size { result[at] == @can_start(lathe, at) }
+
   var is_capable = List<Bool>(), unavailable = @tools_in_use.intersection(@shared_tools)
-  for job in @queue {
+  for at, job in @queue {
+    invariant every i in 0..at { is_capable[i] == @can_start(lathe, i) }
+    invariant every tool: Tool { unavailable.has(tool) == @is_unavailable(tool, at) }
+
     is_capable.push(lathe.fits(job.needs) and not job.needs.tools.has_any(unavailable))
     if job.is_due() and @has_lathe_for(job) {
       unavailable.add_all(job.needs.tools.intersection(@shared_tools))
@@ -45,8 +100,14 @@ fn Floor.capabilities(self, lathe: Lathe) -> List<Bool> {
 fn Floor.has_lathe_for(self, job: Job) -> Bool { @lathes.any(lathe => lathe.fits(job.needs)) }
 
 fn Floor.best_job(self, is_capable: [Bool], mounted: Set<Tool>) -> Int? {
+  require is_capable.size == @queue.size
+  claim @is_best(result, is_capable, mounted, @queue.size)
+
   var best: Int? = none, best_rank = 0
   for at, job in @queue {
+    invariant @is_best(best, is_capable, mounted, at)
+    invariant if best is some(place) { best_rank == @rank_of(@queue[place], mounted) }
+
     if not is_capable[at] { continue }
     rank = @rank(job, mounted)
     if best is none or rank < best_rank {
@@ -60,6 +121,8 @@ fn Floor.best_job(self, is_capable: [Bool], mounted: Set<Tool>) -> Int? {
 
 // The job with the lowest rank goes first, and the oldest wins a tie.
 fn Floor.rank(self, job: Job, mounted: Set<Tool>) -> Int {
+  claim result == @rank_of(job, mounted)
+
   if job.is_due() { -1 } else { setup.count_changes(mounted, job.needs.tools, @shared_tools) }
 }
 
@@ -72,4 +135,69 @@ pub fn Floor.forecast(self, lathe: Lathe, at_hand: Set<Tool>) -> List<Set<Tool>>
   }
 
   ranked.sorted().map(((_, at)) => @queue[at].needs.tools)
+}
+
+// ## The terms of the claims
+// These are written apart from the code above, so that a slip there doesn't change them too.
+
+spec fn at_limit(job: Job) -> Bool { job.skips >= job.skip_limit }
+
+spec fn can_make(lathe: Lathe, job: Job) -> Bool {
+  job.needs.tools.size <= lathe.positions
+    and job.needs.diameter <= lathe.max_diameter
+    and lathe.materials.has(job.needs.material)
+}
+
+spec fn Floor.can_be_made(self, job: Job) -> Bool {
+  any lathe in @lathes { can_make(lathe, job) }
+}
+
+spec fn Floor.reserves(self, job: Job, tool: Tool) -> Bool {
+  at_limit(job) and @can_be_made(job) and job.needs.tools.has(tool)
+}
+
+spec fn Floor.is_unavailable(self, tool: Tool, at: Int) -> Bool {
+  @shared_tools.has(tool)
+    and (@tools_in_use.has(tool) or any older in 0..at { @reserves(@queue[older], tool) })
+}
+
+spec fn Floor.can_start(self, lathe: Lathe, at: Int) -> Bool {
+  can_make(lathe, @queue[at])
+    and every tool in @queue[at].needs.tools { not @is_unavailable(tool, at) }
+}
+
+spec fn Floor.goes_before(self, first: Int, other: Int, mounted: Set<Tool>) -> Bool {
+  if at_limit(@queue[other]) { return at_limit(@queue[first]) and first <= other }
+  changes = setup.changes_needed(mounted, @queue[first].needs.tools, @shared_tools)
+  other_changes = setup.changes_needed(mounted, @queue[other].needs.tools, @shared_tools)
+  at_limit(@queue[first])
+    or changes < other_changes
+    or (changes == other_changes and first <= other)
+}
+
+// Whether the chosen job takes a lathe or a shared tool that an older one could have had.
+spec fn Floor.loses_to(self, lathe: Lathe, older: Int, chosen: Int) -> Bool {
+  wants_same_tool = any tool in @queue[older].needs.tools {
+    @shared_tools.has(tool) and @queue[chosen].needs.tools.has(tool)
+  }
+
+  @can_start(lathe, older) or (wants_same_tool and @can_be_made(@queue[older]))
+}
+
+spec fn Floor.rank_of(self, job: Job, mounted: Set<Tool>) -> Int {
+  if at_limit(job) {
+    -1
+  } else {
+    setup.changes_needed(mounted, job.needs.tools, @shared_tools)
+  }
+}
+
+// Whether `best` is the first of the lowest rank, among the capable jobs before `end`.
+spec fn Floor.is_best(self, best: Int?, is_capable: [Bool], mounted: Set<Tool>, end: Int) -> Bool {
+  place = best else return every at in 0..end { not is_capable[at] }
+  lowest = @rank_of(@queue[place], mounted)
+  0 <= place < end and is_capable[place] and every at in 0..end {
+    rank = @rank_of(@queue[at], mounted)
+    if is_capable[at] { lowest < rank or (lowest == rank and place <= at) }
+  }
 }

@@ -3,8 +3,20 @@ import ./shop { Positions, Tool }
 
 pub data Setup { unload: List<Tool>, load: List<Tool> }
 
-// Returns how many changes `plan` would ask for. Swapping one tool for another is one change.
+// Each missing tool goes in, and each shared one that isn't needed comes out. Swapping one tool for
+// another is one change.
+pub spec fn changes_needed(mounted: Set<Tool>, needed: Set<Tool>, shared_tools: Set<Tool>) -> Int {
+  claim result >= 0
+
+  going_in = needed.keys().count(tool => not mounted.has(tool))
+  coming_out = mounted.keys().count(tool => shared_tools.has(tool) and not needed.has(tool))
+  max(going_in, coming_out)
+}
+
+// Returns how many changes `plan` would ask for.
 pub fn count_changes(mounted: Set<Tool>, needed: Set<Tool>, shared_tools: Set<Tool>) -> Int {
+  claim result == changes_needed(mounted, needed, shared_tools)
+
   missing = needed.count(tool => not mounted.has(tool))
   to_release = mounted.count(tool => shared_tools.has(tool) and not needed.has(tool))
   max(missing, to_release)
@@ -22,16 +34,57 @@ pub fn plan(
 ) -> Setup {
   require needed.size <= positions
 
-  unneeded = mounted.keys().filter(tool => not needed.has(tool))
-  may_stay = unneeded.filter(tool => not shared_tools.has(tool))
+  // It can be carried out.
+  claim every tool in result.unload { mounted.has(tool) }
+  claim every tool in result.load { not mounted.has(tool) }
+
+  // Afterward the tools fit, the job has all of its own, and no other shared tool is left in.
+  spec turret = mounted.keys().filter(tool => not result.unload.has(tool)) + result.load
+  claim turret.size <= positions
+  claim every tool in needed { turret.has(tool) }
+  claim every tool in turret { needed.has(tool) or not shared_tools.has(tool) }
+
+  may_stay = mounted.keys().filter(tool => not needed.has(tool) and not shared_tools.has(tool))
   kept = soonest_first(may_stay, upcoming).first_items(positions - needed.size)
-  Setup {
-    unload: unneeded.filter(tool => not kept.has(tool)).sorted(),
-    load: needed.keys().filter(tool => not mounted.has(tool)).sorted(),
-  }
+  wanted = needed.keys() + kept
+  unload = sorted_difference(mounted, Set.of(wanted))
+  load = sorted_difference(needed, mounted)
+
+  prove every tool in kept { not shared_tools.has(tool) }
+  proof only_wanted_tools_are_left(mounted.keys(), unload, load, wanted)
+  Setup { unload, load }
+}
+
+proof fn only_wanted_tools_are_left(mounted: [Tool], unload: [Tool], load: [Tool], wanted: [Tool]) {
+  require mounted.all_distinct(tool => tool), load.all_distinct(tool => tool)
+  require every tool in mounted { unload.has(tool) or wanted.has(tool) }
+  require every tool in load { wanted.has(tool) and not mounted.has(tool) }
+
+  spec staying = mounted.filter(tool => not unload.has(tool))
+  claim (staying + load).size <= wanted.size
+
+  filter_is_distinct(mounted, tool => not unload.has(tool))
+  prove (staying + load).all_distinct(tool => tool)
+  pigeonhole(staying + load, tool => tool, wanted)
+}
+
+proof fn filter_is_distinct(tools: [Tool], keep: fn(Tool) -> Bool) {
+  require tools.all_distinct(tool => tool)
+  claim tools.filter(keep).all_distinct(tool => tool)
+}
+
+fn sorted_difference(tools: Set<Tool>, others: Set<Tool>) -> List<Tool> {
+  claim every tool in result { tools.has(tool) and not others.has(tool) }
+  claim every tool in tools { result.has(tool) or others.has(tool) }
+  claim result.all_distinct(tool => tool)
+
+  tools.difference(others).keys().sorted()
 }
 
 fn soonest_first(tools: [Tool], upcoming: [Set<Tool>]) -> List<Tool> {
+  claim result.size == tools.size
+  claim every tool in result { tools.has(tool) }
+
   waits = tools.map(tool => (upcoming.find_where(job => job.has(tool)) else upcoming.size, tool))
   waits.sorted().map(((_, tool)) => tool)
 }
