@@ -45,8 +45,14 @@ pub State is saved_state.Stored {
   fn rules(before: State, after: State, edit tx: saved_state.Tx) {
     in_order =
       after.jobs.all_changes(before.jobs, (_, was, now) => may_follow(was?.status, now?.status))
-    tx.guard_rule("a job stays with its lathe until it's confirmed or handed back", in_order)
+    kept_in_order =
+      tx.keeps_rule("a job stays with its lathe until it's confirmed or handed back", in_order)
+    proved require kept_in_order
+
     tx.guard_rule("a shared tool is assigned to one lathe at most", not after.has_tool_conflict())
+    if not tx.skips_proof {
+      proved require if before.shares_safely() { after.shares_safely() }
+    }
   }
 }
 
@@ -88,6 +94,8 @@ pub fn State.retire_lathe(edit self, name: LatheName) {
 // ## Shared tools
 
 pub fn State.share_tool(edit self, tool: Tool) {
+  claim if (old self).shares_safely() { @shares_safely() }
+
   if @shared_tools.has(tool) { return }
   if @shared_tools.size() >= max_shared_tools { fail Rejection.full }
   if @assigned_jobs().count(job => job.needs.tools.has(tool)) > 1 { fail Rejection.tool_busy }
@@ -101,6 +109,9 @@ pub fn State.unshare_tool(edit self, tool: Tool) {
 
 // Records that these tools, and no other shared ones, are on the lathe.
 fn State.record_sighting(edit self, lathe: LatheName, mounted: Set<Tool>) {
+  claim if (old self).shares_safely() { @shares_safely() }
+  claim identical(@jobs, old @jobs)
+
   for (tool, shared) in @shared_tools.all().to_list() {
     was_here = shared.last_seen_on == lathe
     if mounted.has(tool) and not was_here {
@@ -127,7 +138,13 @@ fn State.find_elsewhere(self, tools: [Tool], here: LatheName) -> Map<Tool, Lathe
 pub fn State.job(self, name: JobName) -> Job { @jobs.get(name) else fail Rejection.no_such_job }
 
 // Returns the queued jobs, oldest first.
-pub fn State.queue(self) -> List<(JobName, Job)> { @jobs.all_by(it => it.queue).to_list() }
+pub fn State.queue(self) -> List<(JobName, Job)> {
+  claim every entry in result {
+    @jobs.row(entry.0) is some(job) and identical(job, entry.1) and job.status is :queued
+  }
+
+  @jobs.all_by(it => it.queue).to_list()
+}
 
 pub fn State.add_job(edit self, name: JobName, needs: Needs, skip_limit: Size) {
   if @jobs.has(name) { fail Rejection.job_exists }
@@ -156,6 +173,12 @@ pub fn State.job_on(self, lathe: LatheName) -> (JobName, Job)? { @jobs.find(it =
 fn State.assigned_jobs(self) -> List<Job> { @jobs.all_by(it => it.lathe).values() }
 
 fn State.tools_in_use(self) -> Set<Tool> {
+  claim every name: JobName {
+    every tool: Tool {
+      if @holds(name, tool) { result.has(tool) }
+    }
+  }
+
   var tools = Set<Tool>()
   for job in @assigned_jobs() { tools.add_all(job.needs.tools) }
 
@@ -186,15 +209,33 @@ pub fn State.next_work(edit self, lathe_name: LatheName, mounted: Set<Tool>) -> 
 }
 
 fn State.assign_job(edit self, lathe_name: LatheName, lathe: Lathe, mounted: Set<Tool>) {
+  claim if (old self).shares_safely() { @shares_safely() }
+  claim @only_assigns_since(old self)
+
   choice = @floor().choose(lathe, mounted) else return
   queue = @queue()
-  for at in choice.passed_over {
-    (name, job) = queue[at]
-    @jobs.put(name, Job { ..job, skips: job.skips + 1 })
+  (name, job) = queue[choice.chosen]
+  prove every tool in job.needs.tools {
+    every other: JobName {
+      if @holds(other, tool) { @shared_tools.row(tool) is none }
+    }
   }
 
-  (name, job) = queue[choice.chosen]
   @jobs.put(name, Job { ..job, status: :assigned(lathe_name) })
+  for at in choice.passed_over {
+    invariant if (old self).shares_safely() { @shares_safely() }
+    invariant @only_assigns_since(old self)
+
+    @count_skip(queue[at].0)
+  }
+}
+
+fn State.count_skip(edit self, name: JobName) {
+  claim if (old self).shares_safely() { @shares_safely() }
+  claim every other: JobName { @jobs.row(other)?.status == (old @jobs).row(other)?.status }
+
+  job = @jobs.get(name) else panic("only a queued job is passed over")
+  @jobs.put(name, Job { ..job, skips: job.skips + 1 })
 }
 
 // `by` is the terminal's lathe, or none for a planner, who may act for any lathe. Confirming a job
@@ -220,3 +261,33 @@ pub fn State.hand_back(edit self, name: JobName, by: LatheName?) {
 }
 
 fn acts_for(by: LatheName?, lathe: LatheName) -> Bool { by is none or by == lathe }
+
+// ## The terms of the claims
+
+spec fn State.holds(self, name: JobName, tool: Tool) -> Bool {
+  @jobs.row(name) is some(job) and job.status is :assigned(_) and job.needs.tools.has(tool)
+}
+
+// No two assigned jobs need the same shared tool.
+spec fn State.shares_safely(self) -> Bool {
+  every tool: Tool {
+    every first: JobName {
+      every second: JobName {
+        if @holds(first, tool) and @holds(second, tool) {
+          first == second or @shared_tools.row(tool) is none
+        }
+      }
+    }
+  }
+}
+
+pub proof fn new_shop_shares_safely() { claim State {}.shares_safely() }
+
+// No job's status has changed, except from queued to assigned.
+spec fn State.only_assigns_since(self, before: State) -> Bool {
+  every name: JobName {
+    was = before.jobs.row(name)?.status
+    now = @jobs.row(name)?.status
+    was == now or (was is some(:queued) and now is some(:assigned(_)))
+  }
+}
