@@ -105,6 +105,7 @@ fn Floor.best_job(self, is_capable: [Bool], mounted: Set<Tool>) -> Int? {
 
   var best: Int? = none, best_rank = 0
   for at, job in @queue {
+    // `best` is the answer for the jobs seen so far.
     invariant @is_best(best, is_capable, mounted, at)
     invariant if best is some(place) { best_rank == @rank_of(@queue[place], mounted) }
 

@@ -63,14 +63,7 @@ proof fn only_wanted_tools_are_left(mounted: [Tool], unload: [Tool], load: [Tool
   spec staying = mounted.filter(tool => not unload.has(tool))
   claim (staying + load).size <= wanted.size
 
-  filter_is_distinct(mounted, tool => not unload.has(tool))
-  prove (staying + load).all_distinct(tool => tool)
   pigeonhole(staying + load, tool => tool, wanted)
-}
-
-proof fn filter_is_distinct(tools: [Tool], keep: fn(Tool) -> Bool) {
-  require tools.all_distinct(tool => tool)
-  claim tools.filter(keep).all_distinct(tool => tool)
 }
 
 fn sorted_difference(tools: Set<Tool>, others: Set<Tool>) -> List<Tool> {

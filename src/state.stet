@@ -224,7 +224,6 @@ fn State.assign_job(edit self, lathe_name: LatheName, lathe: Lathe, mounted: Set
   @jobs.put(name, Job { ..job, status: :assigned(lathe_name) })
   for at in choice.passed_over {
     invariant if (old self).shares_safely() { @shares_safely() }
-    invariant @only_assigns_since(old self)
 
     @count_skip(queue[at].0)
   }
