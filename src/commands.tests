@@ -263,3 +263,11 @@ test "a job that has lost its only lathe reserves nothing" {
   expect next_job(edit shop, "L1", "-") == "NARROW"
   expect plan(edit shop, "QUEUE") == "OK 1\nWIDE 30 STEEL 0/0"
 }
+
+test "the look ahead doesn't count on a shared tool that's coming out" {
+  var shop =
+    sharing_shop(["ADD NOW 10 STEEL C,D 0", "ADD LAST 10 STEEL A,X", "ADD SOON 10 STEEL B"])
+  expect changes_for(edit shop, "L1", "A,B,X") == "SWAP A C; SWAP X D"
+  expect ask(edit shop, "L1", "DONE NOW") == "OK 0"
+  expect next_job(edit shop, "L1", "B,C,D") == "SOON"
+}

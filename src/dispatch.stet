@@ -127,9 +127,11 @@ fn Floor.rank(self, job: Job, mounted: Set<Tool>) -> Int {
   if job.is_due() { -1 } else { setup.count_changes(mounted, job.needs.tools, @shared_tools) }
 }
 
-// Returns the tools of each queued job that fits the lathe, in the order that it would pick them if
-// it had all of `at_hand` mounted. It's only a guess, since other lathes take jobs too.
-pub fn Floor.forecast(self, lathe: Lathe, at_hand: Set<Tool>) -> List<Set<Tool>> {
+// Returns the tools of each queued job that fits the lathe, in the order that it would pick them
+// after `current` if it never ran out of positions. It's only a guess, since other lathes take jobs
+// too.
+pub fn Floor.forecast(self, lathe: Lathe, mounted: Set<Tool>, current: Job) -> List<Set<Tool>> {
+  at_hand = mounted.difference(@shared_tools).union(current.needs.tools)
   var ranked = List<(Int, Int)>()
   for at, job in @queue {
     if lathe.fits(job.needs) { ranked.push((@rank(job, at_hand), at)) }

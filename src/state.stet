@@ -203,7 +203,7 @@ pub fn State.next_work(edit self, lathe_name: LatheName, mounted: Set<Tool>) -> 
 
   (name, job) = try @job_on(lathe_name)
   floor = @floor()
-  upcoming = floor.forecast(lathe, mounted.union(job.needs.tools))
+  upcoming = floor.forecast(lathe, mounted, job)
   changes = setup.plan(lathe.positions, mounted, job.needs.tools, floor.shared_tools, upcoming)
   Work { name, job, setup: changes, fetch_from: @find_elsewhere(changes.load, lathe_name) }
 }
