@@ -22,3 +22,18 @@ SPEC.md leaves these open. Each has the answer that the program gives today.
 5. After the swaps that I'm told to make, every tool that the job needs is mounted.
 6. A job stays with one lathe until it's confirmed or handed back, and is never lost, even if a
    connection drops or the server crashes.
+
+## Other rules
+- A lathe has one job at a time. If it asks again, it gets the same job, with swaps worked out from
+  its new report, and no more skips are counted.
+- A job that's handed back has its old place in the queue, and keeps its skips.
+- A planner may confirm or hand back any lathe's job, in case its terminal is down. That frees the
+  job's shared tools, so the lathe has to have stopped.
+- A done job is kept, and its name can't be used again. A canceled job's name can.
+- A job that no lathe fits is refused. If its last lathe is later retired or changed, it stays
+  queued, but gets no skips and reserves no tools.
+- A lathe can't be changed so that its current job no longer fits.
+- A tool can't be made shared while two assigned jobs need it. A lathe that only has it mounted is
+  told to unload it with its next setup.
+- A shared tool that's mounted on an idle lathe is free for any lathe.
+- A list can't name a tool twice, so a spare copy in a turret needs a name of its own.
