@@ -1,20 +1,13 @@
-// Compares the real shop with a plain model of the rules in README.md, over a random day's work.
-// The model sees only the protocol's text.
+// Compares the real shop with a plain model of the rules in README.md and NOTES.md, over a random
+// day's work. The model sees only the protocol's text, and says exactly what each reply should be.
 import random
-import ./sample_shop { ask, plan, shop_with }
+import ./sample_shop { ask, plan }
 import ./shop { LatheName }
 import ./state { State }
 
-data Machine { name: LatheName, positions: Int, diameter: Int, materials: List<Text> }
+// ## The model
 
-const machines: List<Machine> = [
-  Machine { name: "L1", positions: 2, diameter: 20, materials: ["STEEL", "BRASS"] },
-  Machine { name: "L2", positions: 3, diameter: 10, materials: ["STEEL"] },
-  Machine { name: "L3", positions: 4, diameter: 30, materials: ["STEEL", "BRASS"] },
-]
-
-const all_tools: List<Text> = ["A", "B", "C", "D", "X", "Y"]
-const shared_tools: List<Text> = ["X", "Y"]
+data Machine { name: Text, positions: Int, diameter: Int, materials: List<Text> }
 
 data Order {
   name: Text,
@@ -26,44 +19,277 @@ data Order {
   lathe: Text? = none,
 }
 
-// The orders that are queued or assigned, oldest first.
-data Model { orders: List<Order> = [] }
+data Model {
+  machines: List<Machine> = [],
+  orders: List<Order> = [],  // queued or assigned, oldest first
+  finished: List<Order> = [],
+  shared_tools: List<Text> = [],
+  last_seen: Map<Text, Text> = Map(),  // the lathe that each shared tool was left on
+}
 
-fn compete(a: Order, b: Order) -> Bool {
-  shared_tools.any(tool => a.tools.has(tool) and b.tools.has(tool))
+fn Machine.fits(self, order: Order) -> Bool {
+  order.diameter <= @diameter and order.tools.size <= @positions and @materials.has(order.material)
+}
+
+fn Order.is_due(self) -> Bool { @skips == @limit }
+
+fn Order.line(self) -> Text { "{@name} {@diameter} {@material} {@skips}/{@limit}" }
+
+fn listing(lines: [Text]) -> Text { "OK {lines.size}{lines.map(line => "\n{line}").join("")}" }
+
+fn Model.order_on(self, lathe: Str) -> Order? { @orders.first_where(order => order.lathe == lathe) }
+
+fn Model.queued(self) -> List<Order> { @orders.filter(order => order.lathe is none) }
+
+fn Model.has_machine_for(self, order: Order) -> Bool {
+  @machines.any(machine => machine.fits(order))
+}
+
+fn Model.set_lathe(edit self, machine: Machine) -> Text {
+  if @order_on(machine.name) is some(held) and not machine.fits(held) { return "ERR lathe_busy" }
+  @machines.retain(other => other.name != machine.name)
+  @machines.push(machine)
+  "OK 0"
+}
+
+fn Model.retire(edit self, lathe: Str) -> Text {
+  at = @machines.find_where(machine => machine.name == lathe) else return "ERR no_such_lathe"
+  if @order_on(lathe) is not none { return "ERR lathe_busy" }
+  _ = @machines.remove(at)
+  "OK 0"
+}
+
+fn Model.share(edit self, tool: Text) -> Text {
+  users = @orders.count(order => order.lathe is not none and order.tools.has(tool))
+  if users > 1 { return "ERR tool_busy" }
+  _ = @shared_tools.push_unique(tool)
+  "OK 0"
+}
+
+fn Model.unshare(edit self, tool: Text) -> Text {
+  at = @shared_tools.find(tool) else return "ERR not_shared"
+  _ = @shared_tools.remove(at)
+  _ = @last_seen.swap_remove(tool)
+  "OK 0"
+}
+
+fn Model.add(edit self, order: Order) -> Text {
+  if @details(order.name) != "ERR no_such_job" { return "ERR job_exists" }
+  if not @has_machine_for(order) { return "ERR no_lathe_fits" }
+  @orders.push(order)
+  "OK 0"
+}
+
+fn Model.cancel(edit self, job: Str) -> Text {
+  if @finished.any(order => order.name == job) { return "ERR not_queued" }
+  at = @orders.find_where(order => order.name == job) else return "ERR no_such_job"
+  if @orders[at].lathe is not none { return "ERR not_queued" }
+  _ = @orders.remove(at)
+  "OK 0"
+}
+
+// `command` is DONE or RETURN, and `terminal` is none for a planner.
+fn Model.end(edit self, terminal: Text?, command: Str, job: Str) -> Text {
+  if @finished.first_where(order => order.name == job) is some(order) {
+    is_repeat = command == "DONE" and (terminal is none or terminal == order.lathe)
+    return if is_repeat { "OK 0" } else { "ERR not_assigned" }
+  }
+
+  at = @orders.find_where(order => order.name == job) else return "ERR no_such_job"
+  lathe = @orders[at].lathe else return "ERR not_assigned"
+  if terminal is not none and terminal != lathe { return "ERR not_assigned" }
+  if command == "DONE" {
+    order = @orders.remove(at)
+    @see(lathe, order.tools)
+    @finished.push(order)
+  } else {
+    @orders[at].lathe = none
+  }
+
+  "OK 0"
+}
+
+fn Model.see(edit self, lathe: Text, tools: [Text]) {
+  @last_seen.retain((_, place) => place != lathe)
+  for tool in tools {
+    if @shared_tools.has(tool) { @last_seen[tool] = lathe }
+  }
+}
+
+fn Model.next(edit self, lathe: Text, mounted: [Text]) -> Text {
+  machine = @machines.first_where(other => other.name == lathe) else return "ERR no_such_lathe"
+  if mounted.size > machine.positions { return "ERR too_many_tools" }
+  @see(lathe, mounted)
+  if @order_on(lathe) is none { @assign(machine, mounted) }
+
+  order = @order_on(lathe) else return "OK 0"
+  lines: List<Text> = ["RUN {order.line()}"]
+  listing(lines + @instructions(machine, mounted, order))
+}
+
+fn Model.compete(self, a: Order, b: Order) -> Bool {
+  @shared_tools.any(tool => a.tools.has(tool) and b.tools.has(tool))
+}
+
+// Whether `older` is waiting for a shared tool that `order` needs too.
+fn Model.waits_behind(self, older: Order, order: Order) -> Bool {
+  older.lathe is none and @has_machine_for(older) and @compete(older, order)
 }
 
 fn Model.can_start(self, machine: Machine, at: Int) -> Bool {
   order = @orders[at]
   order.lathe is none
-    and order.diameter <= machine.diameter
-    and order.tools.size <= machine.positions
-    and machine.materials.has(order.material)
-    and not @orders.any(other => other.lathe is not none and compete(order, other))
-    and not @orders[..at].any(older => older.skips == older.limit and compete(order, older))
+    and machine.fits(order)
+    and not @orders.any(other => other.lathe is not none and @compete(order, other))
+    and not @orders[..at].any(older => older.is_due() and @waits_behind(older, order))
 }
 
-fn changes(order: Order, mounted: [Text]) -> Int {
+fn Model.changes(self, order: Order, mounted: [Text]) -> Int {
   going_in = order.tools.count(tool => not mounted.has(tool))
-  coming_out = shared_tools.count(tool => mounted.has(tool) and not order.tools.has(tool))
+  coming_out = @shared_tools.count(tool => mounted.has(tool) and not order.tools.has(tool))
   max(going_in, coming_out)
 }
 
-fn Model.next(edit self, machine: Machine, mounted: [Text]) -> Order? {
-  if @orders.first_where(order => order.lathe == machine.name) is some(held) { return held }
-
+fn Model.assign(edit self, machine: Machine, mounted: [Text]) {
   possible = List.filled_by(@orders.size, at => at).filter(at => @can_start(machine, at))
-  due = possible.filter(at => @orders[at].skips == @orders[at].limit)
-  chosen: Int = try (due.first() else possible.min_by(at => changes(@orders[at], mounted)))
+  due = possible.filter(at => @orders[at].is_due())
+  chosen: Int = (due.first() else possible.min_by(at => @changes(@orders[at], mounted))) else return
   for at in 0..chosen {
-    if possible.has(at) or compete(@orders[at], @orders[chosen]) { @orders[at].skips += 1 }
+    if possible.has(at) or @waits_behind(@orders[at], @orders[chosen]) { @orders[at].skips += 1 }
   }
 
   @orders[chosen].lathe = machine.name
-  @orders[chosen]
 }
 
-fn Order.line(self) -> Text { "{@name} {@diameter} {@material} {@skips}/{@limit}" }
+// Fills the turret with the job's tools, and then with mounted ones as later jobs call for them.
+fn Model.turret_for(self, machine: Machine, mounted: [Text], order: Order) -> List<Text> {
+  spare = mounted.filter(tool => not @shared_tools.has(tool) and not order.tools.has(tool)).sorted()
+  at_hand = spare + order.tools
+  later = @queued()
+    .filter(other => machine.fits(other))
+    .sorted_by(other => if other.is_due() { -1 } else { @changes(other, at_hand) })
+
+  var turret = copy order.tools
+  for other in later {
+    for tool in spare.filter(each_tool => other.tools.has(each_tool)) {
+      _ = turret.push_unique(tool)
+    }
+  }
+
+  for tool in spare { _ = turret.push_unique(tool) }
+  turret.first_items(machine.positions)
+}
+
+fn Model.instructions(self, machine: Machine, mounted: [Text], order: Order) -> List<Text> {
+  turret = @turret_for(machine, mounted, order)
+  coming_out = mounted.filter(tool => not turret.has(tool)).sorted()
+  going_in = turret.filter(tool => not mounted.has(tool)).sorted().map(tool => @with_hint(tool))
+  List.filled_by(@changes(order, mounted), i => match (coming_out.get(i), going_in.get(i)) {
+    (some(out), some(tool)) => "SWAP {out} {tool}"
+    (some(out), none) => "UNLOAD {out}"
+    (none, some(tool)) => "LOAD {tool}"
+    (none, none) => panic("the job was picked for more changes than it needs")
+  })
+}
+
+fn Model.with_hint(self, tool: Text) -> Text {
+  if @last_seen.get(tool) is some(lathe) { "{tool} FROM {lathe}" } else { tool }
+}
+
+fn Model.details(self, job: Str) -> Text {
+  is_done = @finished.any(order => order.name == job)
+  order =
+    (@orders + @finished).first_where(other => other.name == job) else return "ERR no_such_job"
+
+  status = match order.lathe {
+    none => "QUEUED"
+    some(lathe) => if is_done { "DONE {lathe}" } else { "ASSIGNED {lathe}" }
+  }
+
+  "OK 1\n{order.line()} {order.tools.sorted().join(",")} {status}"
+}
+
+fn Machine.line(self) -> Text { "{@name} {@positions} {@diameter} {@materials.join(",")}" }
+
+// ## A day's work
+
+const machines: List<Machine> = [
+  Machine { name: "L1", positions: 2, diameter: 20, materials: ["BRASS", "STEEL"] },
+  Machine { name: "L2", positions: 3, diameter: 10, materials: ["STEEL"] },
+  Machine { name: "L3", positions: 4, diameter: 30, materials: ["BRASS", "STEEL"] },
+]
+
+const lathe_names: List<Text> = ["L1", "L2", "L3", "L4"]
+const all_tools: List<Text> = ["A", "B", "C", "D", "X", "Y"]
+
+type Day { real: State, model: Model, rng: random.Rng, jobs_named: Int = 0 }
+
+fn Day.new(seed: u64) -> Day {
+  var day = Day { real: State.new(), model: Model {}, rng: random.new(seed) }
+  for machine in machines {
+    day.check(none, "LATHE {machine.line()}", day.model.set_lathe(machine))
+  }
+
+  for tool in ["X", "Y"] { day.check(none, "SHARE {tool}", day.model.share(tool)) }
+
+  day
+}
+
+// Sends a line from a terminal, or from a planner if that's none.
+fn Day.check(edit self, terminal: Text?, line: Str, expected: Text) {
+  reply = match terminal {
+    some(name) => ask(edit @real, LatheName.of(name) else panic("that isn't a name"), line)
+    none => plan(edit @real, line)
+  }
+
+  expect "{line}: {reply}" == "{line}: {expected}"
+}
+
+fn Day.compare_lists(edit self) {
+  lathes =
+    @model.machines.map(lathe => "{lathe.line()} {@model.order_on(lathe.name)?.name else "-"}")
+  tools = @model.shared_tools.map(tool => "{tool} {@model.last_seen.get(tool) else "-"}")
+  @check(none, "LATHES", listing(lathes.sorted()))
+  @check(none, "TOOLS", listing(tools.sorted()))
+  @check(none, "QUEUE", listing(@model.queued().map(order => order.line())))
+}
+
+fn Day.one_of(edit self, names: [Text]) -> Text { names[@rng.below(names.size)] }
+
+fn Day.some_tools(edit self, count: Int) -> List<Text> {
+  var tools = copy all_tools
+  @rng.shuffle(edit tools)
+  tools.first_items(count)
+}
+
+// This is usually a job that's queued or assigned, and otherwise may be done, canceled or unknown.
+fn Day.some_job(edit self) -> Text {
+  if @model.orders.is_empty() or @rng.below(3) == 0 { return "J{@rng.below(@jobs_named + 1)}" }
+  @one_of(@model.orders.map(order => order.name))
+}
+
+fn Day.add_order(edit self, name: Text) {
+  diameter = 10 + 10 * @rng.below(3)
+  material = if @rng.below(4) == 0 { "BRASS" } else { "STEEL" }
+  tools = @some_tools(1 + @rng.below(3))
+  limit = @rng.below(5)
+  expected = @model.add(Order { name, diameter, material, tools, limit })
+  @check(none, "ADD {name} {diameter} {material} {tools.join(",")} {limit}", expected)
+}
+
+fn Day.ask_for_work(edit self, lathe: Text, mounted: [Text]) {
+  report = if mounted.is_empty() { "-" } else { mounted.join(",") }
+  reply = @model.next(lathe, mounted)
+  @check(lathe, "NEXT {report}", reply)
+  if not reply.contains("RUN") { return }
+
+  // Whatever the model says, an operator who follows the reply has to end up ready for the job.
+  machine = @model.machines.first_where(other => other.name == lathe) else panic("it has a job")
+  order = @model.order_on(lathe) else panic("it has a job")
+  turret = follow(machine, mounted, reply.lines()[2..])
+  expect order.tools.all(tool => turret.has(tool))
+  expect @model.shared_tools.all(tool => turret.has(tool) == order.tools.has(tool))
+}
 
 // Does as a reply says, one line at a time, and returns what's then mounted.
 fn follow(machine: Machine, mounted: [Text], instructions: [Str]) -> Set<Text> {
@@ -82,61 +308,65 @@ fn follow(machine: Machine, mounted: [Text], instructions: [Str]) -> Set<Text> {
   turret
 }
 
-fn some_tools(edit rng: random.Rng, count: Int) -> List<Text> {
-  var tools = copy all_tools
-  rng.shuffle(edit tools)
-  tools.first_items(count)
+fn Day.end_work(edit self, terminal: Text?, command: Str, job: Str) {
+  @check(terminal, "{command} {job}", @model.end(terminal, command, job))
+  @check(terminal, "JOB {job}", @model.details(job))
 }
 
-fn add_order(edit real: State, edit model: Model, edit rng: random.Rng, name: Str) {
-  diameter = 10 + 10 * rng.below(3)
-  material = if rng.below(4) == 0 { "BRASS" } else { "STEEL" }
-  tools = some_tools(edit rng, 1 + rng.below(3))
-  limit = rng.below(5)
-  expect plan(edit real, "ADD {name} {diameter} {material} {tools.join(",")} {limit}") == "OK 0"
-  model.orders.push(Order { name, diameter, material, tools, limit })
-}
-
-fn ask_for_work(edit real: State, edit model: Model, machine: Machine, mounted: [Text]) {
-  report = if mounted.is_empty() { "-" } else { mounted.join(",") }
-  reply = ask(edit real, machine.name, "NEXT {report}")
-  order = model.next(machine, mounted) else {
-    expect reply == "OK 0"
-    return
+// A job is added, or a lathe asks for work or ends its own.
+fn Day.take_usual_step(edit self) {
+  machine = @rng.choice(@model.machines) else return
+  match @rng.below(12) {
+    0..=2 => {
+      @add_order("J{@jobs_named}")
+      @jobs_named += 1
+    }
+    3..=7 => @ask_for_work(machine.name, @some_tools(@rng.below(machine.positions + 1)))
+    else => if @model.order_on(machine.name) is some(order) {
+      @end_work(machine.name, if @rng.below(4) == 0 { "RETURN" } else { "DONE" }, order.name)
+    }
   }
-
-  lines = reply.lines()
-  expect lines[0] == "OK {1 + changes(order, mounted)}"
-  expect lines[1] == "RUN {order.line()}"
-
-  turret = follow(machine, mounted, lines[2..])
-  expect order.tools.all(tool => turret.has(tool))
-  expect shared_tools.all(tool => turret.has(tool) == order.tools.has(tool))
 }
 
-fn end_work(edit real: State, edit model: Model, machine: Machine, command: Str) {
-  at = model.orders.find_where(order => order.lathe == machine.name) else return
-  expect ask(edit real, machine.name, "{command} {model.orders[at].name}") == "OK 0"
-  if command == "DONE" { _ = model.orders.remove(at) } else { model.orders[at].lathe = none }
+// A planner changes the shop, or anyone sends a command that may well be refused.
+fn Day.take_unusual_step(edit self) {
+  lathe = @one_of(lathe_names)
+  tool = @one_of(all_tools)
+  job = @some_job()
+  match @rng.below(12) {
+    0..=1 => {
+      materials: List<Text> = if @rng.below(3) == 0 { ["STEEL"] } else { ["BRASS", "STEEL"] }
+      positions = 1 + @rng.below(5)
+      machine = Machine { name: lathe, positions, diameter: 10 + 10 * @rng.below(3), materials }
+      @check(none, "LATHE {machine.line()}", @model.set_lathe(machine))
+    }
+    2 => @check(none, "RETIRE {lathe}", @model.retire(lathe))
+    3 => @check(none, "SHARE {tool}", @model.share(tool))
+    4..=5 => @check(none, "UNSHARE {tool}", @model.unshare(tool))
+    6 => @check(none, "CANCEL {job}", @model.cancel(job))
+    7 => @add_order(job)
+    8 => @ask_for_work(lathe, @some_tools(@rng.below(6)))
+    9 => @end_work(none, @one_of(["DONE", "RETURN"]), job)
+    else => @end_work(lathe, @one_of(["DONE", "RETURN"]), job)
+  }
 }
 
 test "the shop agrees with a plain model" (seed: u64) {
-  var real = shop_with(["SHARE X", "SHARE Y"]), model = Model {}, rng = random.new(seed)
-  for Machine { name, positions, diameter, materials } in machines {
-    expect plan(edit real, "LATHE {name} {positions} {diameter} {materials.join(",")}") == "OK 0"
+  var day = Day.new(seed)
+  for _ in 0..100 {
+    day.take_usual_step()
+    day.compare_lists()
+  }
+}
+
+test "it also agrees while the shop is changed, and callers make mistakes" (seed: u64) {
+  var day = Day.new(seed)
+  for _ in 0..150 {
+    if day.rng.below(3) == 0 { day.take_unusual_step() } else { day.take_usual_step() }
+    day.compare_lists()
   }
 
-  for step in 0..100 {
-    machine = machines[rng.below(machines.size)]
-    mounted = some_tools(edit rng, rng.below(machine.positions + 1))
-    match rng.below(12) {
-      0..=2 => add_order(edit real, edit model, edit rng, "J{step}")
-      3..=7 => ask_for_work(edit real, edit model, machine, mounted)
-      8 => end_work(edit real, edit model, machine, "RETURN")
-      else => end_work(edit real, edit model, machine, "DONE")
-    }
-
-    queued = model.orders.filter(order => order.lathe is none).map(order => "\n{order.line()}")
-    expect plan(edit real, "QUEUE") == "OK {queued.size}{queued.join("")}"
+  for number in 0..=day.jobs_named {
+    day.check(none, "JOB J{number}", day.model.details("J{number}"))
   }
 }
