@@ -31,7 +31,8 @@ pub fn Floor.choose(self, lathe: Lathe, mounted: Set<Tool>) -> Choice? {
     }
   }
 
-  // Every skip is reported, and none is of a job at its limit.
+  // Every skip is reported once, and none is of a job at its limit.
+  claim if result is some(choice) { choice.passed_over.all_distinct(at => at) }
   claim if result is some(choice) {
     every at in 0..choice.chosen {
       if @loses_to(lathe, at, choice.chosen) { choice.passed_over.has(at) }
@@ -64,8 +65,9 @@ pub fn Floor.choose(self, lathe: Lathe, mounted: Set<Tool>) -> Choice? {
   taken = @queue[chosen].needs.tools.intersection(@shared_tools)
   var passed_over = List<Int>()
   for at in 0..chosen {
+    invariant passed_over.all_distinct(older => older)
     invariant every older in passed_over {
-      0 <= older < chosen and @loses_to(lathe, older, chosen) and not at_limit(@queue[older])
+      0 <= older < at and @loses_to(lathe, older, chosen) and not at_limit(@queue[older])
     }
 
     job = @queue[at]
