@@ -1,4 +1,6 @@
 // Decides which tools to swap for a job.
+part proofs/setup
+
 import ./shop { Positions, Tool }
 
 pub data Setup { unload: List<Tool>, load: List<Tool> }
@@ -32,11 +34,12 @@ pub fn plan(
   shared_tools: Set<Tool>,
   upcoming: [Set<Tool>],
 ) -> Setup {
-  require needed.size <= positions
+  require needed.size <= positions, mounted.size <= positions
 
-  // It can be carried out.
-  claim every tool in result.unload { mounted.has(tool) }
-  claim every tool in result.load { not mounted.has(tool) }
+  // It can be carried out. Only the job's tools go in, and none of them comes out.
+  claim every tool in result.unload { mounted.has(tool) and not needed.has(tool) }
+  claim every tool in result.load { needed.has(tool) and not mounted.has(tool) }
+  claim result.unload.all_distinct(tool => tool) and result.load.all_distinct(tool => tool)
 
   // Afterward the tools fit, the job has all of its own, and no other shared tool is left in.
   spec turret = mounted.keys().filter(tool => not result.unload.has(tool)) + result.load
@@ -44,26 +47,36 @@ pub fn plan(
   claim every tool in needed { turret.has(tool) }
   claim every tool in turret { needed.has(tool) or not shared_tools.has(tool) }
 
+  // A tool that isn't shared comes out only if there's no position left for it.
+  claim every tool in result.unload { shared_tools.has(tool) or turret.size == positions }
+
+  // It takes as many changes as the job was picked for.
+  claim max(result.unload.size, result.load.size) == changes_needed(mounted, needed, shared_tools)
+
   may_stay = mounted.keys().filter(tool => not needed.has(tool) and not shared_tools.has(tool))
   kept = soonest_first(may_stay, upcoming).first_items(positions - needed.size)
   wanted = needed.keys() + kept
   unload = sorted_difference(mounted, Set.of(wanted))
   load = sorted_difference(needed, mounted)
 
-  prove every tool in kept { not shared_tools.has(tool) }
-  proof only_wanted_tools_are_left(mounted.keys(), unload, load, wanted)
+  prove every tool in kept { may_stay.has(tool) }
+  prove every tool in kept {
+    mounted.has(tool) and not needed.has(tool) and not shared_tools.has(tool)
+  }
+
+  proof filter_is_distinct(
+    mounted.keys(),
+    tool => not needed.has(tool) and not shared_tools.has(tool),
+  )
+  prove kept.all_distinct(tool => tool)
+  prove kept.size == min(may_stay.size, positions - needed.size)
+  proof count_setup(mounted, needed, kept, Setup { unload, load })
+  proof count_mounted(mounted, needed, shared_tools)
+  prove if kept.size == may_stay.size {
+    every tool in may_stay { kept.has(tool) }
+  }
+
   Setup { unload, load }
-}
-
-proof fn only_wanted_tools_are_left(mounted: [Tool], unload: [Tool], load: [Tool], wanted: [Tool]) {
-  require mounted.all_distinct(tool => tool), load.all_distinct(tool => tool)
-  require every tool in mounted { unload.has(tool) or wanted.has(tool) }
-  require every tool in load { wanted.has(tool) and not mounted.has(tool) }
-
-  spec staying = mounted.filter(tool => not unload.has(tool))
-  claim (staying + load).size <= wanted.size
-
-  pigeonhole(staying + load, tool => tool, wanted)
 }
 
 fn sorted_difference(tools: Set<Tool>, others: Set<Tool>) -> List<Tool> {
@@ -75,8 +88,7 @@ fn sorted_difference(tools: Set<Tool>, others: Set<Tool>) -> List<Tool> {
 }
 
 fn soonest_first(tools: [Tool], upcoming: [Set<Tool>]) -> List<Tool> {
-  claim result.size == tools.size
-  claim every tool in result { tools.has(tool) }
+  claim is_permutation(result, tools)
 
   waits = tools.map(tool => (upcoming.find_where(job => job.has(tool)) else upcoming.size, tool))
   waits.sorted().map(((_, tool)) => tool)
