@@ -49,6 +49,24 @@ pub State is saved_state.Stored {
       tx.keeps_rule("a job stays with its lathe until it's confirmed or handed back", in_order)
     proved require kept_in_order
 
+    same_terms = after.jobs.all_changes(before.jobs, (_, was, now) => has_same_terms(was, now))
+    kept_same_terms = tx.keeps_rule("a job keeps its needs, its place and its limit", same_terms)
+    proved require kept_same_terms
+
+    skips_add_up = after.jobs.all_changes(before.jobs, (_, was, now) => skips_may_follow(was, now))
+    kept_skips =
+      tx.keeps_rule("a job gains one skip at a time, and only while queued", skips_add_up)
+    proved require kept_skips
+
+    joins_at_back = before.arrivals <= after.arrivals
+      and after.jobs.all_new_values(
+        before.jobs,
+        job => job.arrival,
+        arrival => before.arrivals < arrival <= after.arrivals,
+      )
+    kept_joins_at_back = tx.keeps_rule("a new job joins the back of the queue", joins_at_back)
+    proved require kept_joins_at_back
+
     tx.guard_rule("a shared tool is assigned to one lathe at most", not after.has_tool_conflict())
     if not tx.skips_proof {
       proved require if before.shares_safely() { after.shares_safely() }
@@ -63,6 +81,20 @@ fn may_follow(was: Status?, now: Status?) -> Bool {
     (some(:assigned(lathe)), some(:done(maker))) => maker == lathe
     else => was == now
   }
+}
+
+fn has_same_terms(was: Job?, now: Job?) -> Bool {
+  (some(earlier), some(later)) = (was, now) else return true
+  earlier.needs == later.needs
+    and earlier.arrival == later.arrival
+    and earlier.skip_limit == later.skip_limit
+}
+
+fn skips_may_follow(was: Job?, now: Job?) -> Bool {
+  later = now else return true
+  earlier = was else return later.skips == 0
+  stays_queued = earlier.status is :queued and later.status is :queued
+  later.skips == earlier.skips or (stays_queued and later.skips == earlier.skips + 1)
 }
 
 fn State.has_tool_conflict(self) -> Bool {
@@ -210,7 +242,14 @@ pub fn State.next_work(edit self, lathe_name: LatheName, mounted: Set<Tool>) -> 
 
 fn State.assign_job(edit self, lathe_name: LatheName, lathe: Lathe, mounted: Set<Tool>) {
   claim if (old self).shares_safely() { @shares_safely() }
-  claim @only_assigns_since(old self)
+  claim identical(self, State { ..old self, jobs: @jobs })
+  claim every name: JobName {
+    was = (old @jobs).row(name)
+    now = @jobs.row(name)
+    only_skipped(was, now, false)
+      or (was?.status is some(:queued)
+        and (only_skipped(was, now, true) or only_assigned(was, now, lathe_name)))
+  }
 
   choice = @floor().choose(lathe, mounted) else return
   queue = @queue()
@@ -221,20 +260,28 @@ fn State.assign_job(edit self, lathe_name: LatheName, lathe: Lathe, mounted: Set
     }
   }
 
+  @count_skips(Set.of(choice.passed_over.map(at => queue[at].0)))
   @jobs.put(name, Job { ..job, status: :assigned(lathe_name) })
-  for at in choice.passed_over {
-    invariant if (old self).shares_safely() { @shares_safely() }
-
-    @count_skip(queue[at].0)
-  }
 }
 
-fn State.count_skip(edit self, name: JobName) {
-  claim if (old self).shares_safely() { @shares_safely() }
-  claim every other: JobName { @jobs.row(other)?.status == (old @jobs).row(other)?.status }
+fn State.count_skips(edit self, names: Set<JobName>) {
+  claim identical(self, State { ..old self, jobs: @jobs })
+  claim every name: JobName {
+    only_skipped((old @jobs).row(name), @jobs.row(name), names.has(name))
+  }
 
-  job = @jobs.get(name) else panic("only a queued job is passed over")
-  @jobs.put(name, Job { ..job, skips: job.skips + 1 })
+  for name in names {
+    invariant every other: JobName {
+      only_skipped(
+        (old @jobs).row(other),
+        @jobs.row(other),
+        names.has(other) and not _rest.has(other),
+      )
+    }
+
+    job = @jobs.get(name) else panic("only a queued job is passed over")
+    @jobs.put(name, Job { ..job, skips: job.skips + 1 })
+  }
 }
 
 // `by` is the terminal's lathe, or none for a planner, who may act for any lathe. Confirming a job
@@ -282,11 +329,18 @@ spec fn State.shares_safely(self) -> Bool {
 
 pub proof fn new_shop_shares_safely() { claim State {}.shares_safely() }
 
-// No job's status has changed, except from queued to assigned.
-spec fn State.only_assigns_since(self, before: State) -> Bool {
-  every name: JobName {
-    was = before.jobs.row(name)?.status
-    now = @jobs.row(name)?.status
-    was == now or (was is some(:queued) and now is some(:assigned(_)))
-  }
+// The job is as it was, but for one more skip if it was passed over.
+spec fn only_skipped(was: Job?, now: Job?, is_passed_over: Bool) -> Bool {
+  earlier = was else return now is none
+  now is some(later)
+    and identical(later.needs, earlier.needs)
+    and later.arrival == earlier.arrival
+    and later.skip_limit == earlier.skip_limit
+    and later.status == earlier.status
+    and later.skips == earlier.skips + if is_passed_over { 1 } else { 0 }
+}
+
+// The job is as it was, but that it's now on the lathe.
+spec fn only_assigned(was: Job?, now: Job?, lathe: LatheName) -> Bool {
+  was is some(job) and identical(now, some(Job { ..job, status: :assigned(lathe) }))
 }

@@ -1,28 +1,75 @@
 // These tests break each rule in `State.rules` on purpose, which the commands never do.
 import ./sample_shop { ask, shop_with }
 
-// Returns whether the rules allow this edit, while J1 is on L1 and J2 is queued. Both need X.
-fn is_allowed(make_edit: fn(edit State)) -> Bool {
-  var before = shop_with(["LATHE L1 2 20 STEEL", "SHARE X", "ADD J1 9 STEEL X", "ADD J2 9 STEEL X"])
-  _ = ask(edit before, "L1", "NEXT -")
+// Returns the rule that this edit breaks, if any. Before it, J1 is on L1, and J2 is queued with one
+// skip. Both need the shared tool X.
+fn broken_rule(make_edit: fn(edit State)) -> Text? {
+  var before = shop_with([
+    "LATHE L1 2 20 STEEL",
+    "LATHE L2 2 20 STEEL",
+    "SHARE X",
+    "ADD J2 9 STEEL X,A",
+    "ADD J1 9 STEEL X",
+  ])
+  expect ask(edit before, "L1", "NEXT X") == "OK 1\nRUN J1 9 STEEL 0/3"
 
   var after = copy before, tx = saved_state.fake_tx("", Moment.epoch())
   make_edit(edit after)
   saved_state.run_rules(before, after, edit tx)
-  tx.broken_rule is none
+  (tx.broken_rule.map(failure => failure.text())).map(line => copy Str(line))
 }
 
-fn State.set_status(edit self, name: JobName, status: Status) {
-  expect @jobs.update(name, job => { job.status = status })
+// The same, for an edit of one job.
+fn rule_broken_by(name: JobName, make_edit: fn(edit Job)) -> Text? {
+  broken_rule(state => { expect state.jobs.update(name, job => make_edit(edit job)) })
 }
 
 test "an assigned job can't be dropped, moved or finished by another lathe" {
-  expect is_allowed(state => state.set_status("J1", :done("L1")))
-  expect not is_allowed(state => state.set_status("J1", :done("L2")))
-  expect not is_allowed(state => state.set_status("J1", :assigned("L2")))
-  expect not is_allowed(state => { state.jobs.remove("J1") })
+  rule = "a job stays with its lathe until it's confirmed or handed back"
+  expect rule_broken_by("J1", job => { job.status = :done("L1") }) == none
+  expect rule_broken_by("J1", job => { job.status = :done("L2") }) == rule
+  expect rule_broken_by("J1", job => { job.status = :assigned("L2") }) == rule
+  expect broken_rule(state => { state.jobs.remove("J1") }) == rule
 }
 
 test "a second lathe can't be given a shared tool" {
-  expect not is_allowed(state => state.set_status("J2", :assigned("L2")))
+  expect rule_broken_by("J2", job => { job.status = :assigned("L2") })
+    == "a shared tool is assigned to one lathe at most"
+}
+
+test "a job's needs, place and limit can't be changed" {
+  rule = "a job keeps its needs, its place and its limit"
+  name: JobName = each("J1", "J2")
+  expect rule_broken_by(name, job => { job.needs.diameter = 8 }) == rule
+  expect rule_broken_by(name, job => { job.needs.material = "BRASS" }) == rule
+  expect rule_broken_by(name, job => { job.needs.tools = Set() }) == rule
+  expect rule_broken_by(name, job => { job.arrival = 7 }) == rule
+  expect rule_broken_by(name, job => { job.skip_limit = 4 }) == rule
+}
+
+test "a skip can't be taken back, counted twice or given to a job that's running" {
+  rule = "a job gains one skip at a time, and only while queued"
+  expect rule_broken_by("J2", job => { job.skips = 2 }) == none
+  expect rule_broken_by("J2", job => { job.skips = 0 }) == rule
+  expect rule_broken_by("J2", job => { job.skips = 3 }) == rule
+  expect rule_broken_by("J1", job => { job.skips = 1 }) == rule
+}
+
+// Returns the rule that's broken by adding a job, and setting the count of those that have arrived.
+fn rule_broken_by_adding(arrival: Int, arrivals: Int, skips: Size = 0) -> Text? {
+  broken_rule(state => {
+    needs = Needs { diameter: 9, material: "STEEL", tools: Set() }
+    state.jobs.put("NEW", Job { needs, arrival, skip_limit: 3, skips })
+    state.arrivals = arrivals
+  })
+}
+
+test "a new job can't jump the queue, or let a later one do so" {
+  rule = "a new job joins the back of the queue"
+  expect rule_broken_by_adding(arrival: 3, arrivals: 3) == none
+  expect rule_broken_by_adding(arrival: 0, arrivals: 3) == rule
+  expect rule_broken_by_adding(arrival: 3, arrivals: 2) == rule
+  expect broken_rule(state => { state.arrivals = 0 }) == rule
+  expect rule_broken_by_adding(arrival: 3, arrivals: 3, skips: 3)
+    == "a job gains one skip at a time, and only while queued"
 }
