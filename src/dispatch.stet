@@ -147,7 +147,7 @@ pub fn Floor.forecast(self, lathe: Lathe, mounted: Set<Tool>, current: Job) -> L
 
 spec fn at_limit(job: Job) -> Bool { job.skips >= job.skip_limit }
 
-spec fn can_make(lathe: Lathe, job: Job) -> Bool {
+pub spec fn can_make(lathe: Lathe, job: Job) -> Bool {
   job.needs.tools.size <= lathe.positions
     and job.needs.diameter <= lathe.max_diameter
     and lathe.materials.has(job.needs.material)

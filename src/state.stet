@@ -67,9 +67,18 @@ pub State is saved_state.Stored {
     kept_joins_at_back = tx.keeps_rule("a new job joins the back of the queue", joins_at_back)
     proved require kept_joins_at_back
 
+    // This can be broken from either side, by saving a job or by changing or removing a lathe.
+    jobs_fit = after.jobs.all_changes(before.jobs, (_, _, job) => after.suits_its_lathe(job))
+      and after.lathes.all_changes(
+        before.lathes,
+        (name, _, _) => after.suits_its_lathe(after.job_on(name)?.1),
+      )
+    tx.guard_rule("an assigned job is on a lathe that fits it", jobs_fit)
     tx.guard_rule("a shared tool is assigned to one lathe at most", not after.has_tool_conflict())
     if not tx.skips_proof {
       proved require if before.shares_safely() { after.shares_safely() }
+      proved require if before.assignments_fit() { after.assignments_fit() }
+      proved require if before.assignments_fit() { jobs_fit }
     }
   }
 }
@@ -95,6 +104,11 @@ fn skips_may_follow(was: Job?, now: Job?) -> Bool {
   earlier = was else return later.skips == 0
   stays_queued = earlier.status is :queued and later.status is :queued
   later.skips == earlier.skips or (stays_queued and later.skips == earlier.skips + 1)
+}
+
+fn State.suits_its_lathe(self, job: Job?) -> Bool {
+  some(Job { needs, status: :assigned(name), .. }) = job else return true
+  @lathes.get(name) is some(lathe) and lathe.fits(needs)
 }
 
 fn State.has_tool_conflict(self) -> Bool {
@@ -127,6 +141,7 @@ pub fn State.retire_lathe(edit self, name: LatheName) {
 
 pub fn State.share_tool(edit self, tool: Tool) {
   claim if (old self).shares_safely() { @shares_safely() }
+  claim identical(self, State { ..old self, shared_tools: @shared_tools })
 
   if @shared_tools.has(tool) { return }
   if @shared_tools.size() >= max_shared_tools { fail Rejection.full }
@@ -142,7 +157,7 @@ pub fn State.unshare_tool(edit self, tool: Tool) {
 // Records that these tools, and no other shared ones, are on the lathe.
 fn State.record_sighting(edit self, lathe: LatheName, mounted: Set<Tool>) {
   claim if (old self).shares_safely() { @shares_safely() }
-  claim identical(@jobs, old @jobs)
+  claim identical(self, State { ..old self, shared_tools: @shared_tools })
 
   for (tool, shared) in @shared_tools.all().to_list() {
     was_here = shared.last_seen_on == lathe
@@ -241,7 +256,9 @@ pub fn State.next_work(edit self, lathe_name: LatheName, mounted: Set<Tool>) -> 
 }
 
 fn State.assign_job(edit self, lathe_name: LatheName, lathe: Lathe, mounted: Set<Tool>) {
+  proved require identical(@lathes.row(lathe_name), some(lathe))
   claim if (old self).shares_safely() { @shares_safely() }
+  claim if (old self).assignments_fit() { @assignments_fit() }
   claim identical(self, State { ..old self, jobs: @jobs })
   claim every name: JobName {
     was = (old @jobs).row(name)
@@ -327,7 +344,18 @@ spec fn State.shares_safely(self) -> Bool {
   }
 }
 
-pub proof fn new_shop_shares_safely() { claim State {}.shares_safely() }
+// Every assigned job is on a lathe that exists, and that can make it.
+spec fn State.assignments_fit(self) -> Bool {
+  every name: JobName {
+    if @jobs.row(name) is some(job) and job.status is :assigned(lathe_name) {
+      @lathes.row(lathe_name) is some(lathe) and dispatch.can_make(lathe, job)
+    }
+  }
+}
+
+pub proof fn new_shop_is_safe() {
+  claim State {}.shares_safely() and State {}.assignments_fit()
+}
 
 // The job is as it was, but for one more skip if it was passed over.
 spec fn only_skipped(was: Job?, now: Job?, is_passed_over: Bool) -> Bool {

@@ -73,3 +73,34 @@ test "a new job can't jump the queue, or let a later one do so" {
   expect rule_broken_by_adding(arrival: 3, arrivals: 3, skips: 3)
     == "a job gains one skip at a time, and only while queued"
 }
+
+test "a job can't be put on a lathe that doesn't exist, or that doesn't fit it" {
+  lathe: LatheName = each("SMALL", "UNKNOWN")
+  rule = broken_rule(state => {
+    state.shared_tools.remove("X")
+    state.lathes.put("SMALL", Lathe {
+      positions: 1,
+      max_diameter: 20,
+      materials: Set.of(["STEEL"]),
+    })
+
+    expect state.jobs.update("J2", job => { job.status = :assigned(lathe) })
+  })
+
+  expect rule == "an assigned job is on a lathe that fits it"
+}
+
+fn rule_broken_by_lathe(name: LatheName, make_edit: fn(edit Lathe)) -> Text? {
+  broken_rule(state => {
+    expect state.lathes.update(name, lathe => make_edit(edit lathe))
+  })
+}
+
+test "a lathe can't be removed from under its job, or stop fitting it" {
+  rule = "an assigned job is on a lathe that fits it"
+  expect broken_rule(state => { state.lathes.remove("L2") }) == none
+  expect broken_rule(state => { state.lathes.remove("L1") }) == rule
+  expect rule_broken_by_lathe("L1", lathe => { lathe.max_diameter = 9 }) == none
+  expect rule_broken_by_lathe("L1", lathe => { lathe.max_diameter = 8 }) == rule
+  expect rule_broken_by_lathe("L1", lathe => { lathe.materials = Set() }) == rule
+}
