@@ -153,7 +153,7 @@ pub spec fn can_make(lathe: Lathe, job: Job) -> Bool {
     and lathe.materials.has(job.needs.material)
 }
 
-spec fn Floor.can_be_made(self, job: Job) -> Bool {
+pub spec fn Floor.can_be_made(self, job: Job) -> Bool {
   any lathe in @lathes { can_make(lathe, job) }
 }
 

@@ -190,6 +190,16 @@ pub fn State.queue(self) -> List<(JobName, Job)> {
     @jobs.row(entry.0) is some(job) and identical(job, entry.1) and job.status is :queued
   }
 
+  claim every name: JobName {
+    if @is_queued(name) {
+      any entry in result { entry.0 == name }
+    }
+  }
+
+  claim every later in 0..result.size {
+    every earlier in 0..later { result[earlier].1.arrival <= result[later].1.arrival }
+  }
+
   @jobs.all_by(it => it.queue).to_list()
 }
 
@@ -215,24 +225,51 @@ pub data Work {
   fetch_from: Map<Tool, LatheName>,  // for each tool to load that was left on another lathe
 }
 
-pub fn State.job_on(self, lathe: LatheName) -> (JobName, Job)? { @jobs.find(it => it.lathe, lathe) }
+pub fn State.job_on(self, lathe: LatheName) -> (JobName, Job)? {
+  claim match result {
+    some((name, job)) => identical(@jobs.row(name), some(job)) and @is_on(name, lathe)
+    none => every name: JobName { not @is_on(name, lathe) }
+  }
+
+  @jobs.find(it => it.lathe, lathe)
+}
 
 fn State.assigned_jobs(self) -> List<Job> { @jobs.all_by(it => it.lathe).values() }
 
 fn State.tools_in_use(self) -> Set<Tool> {
-  claim every name: JobName {
-    every tool: Tool {
-      if @holds(name, tool) { result.has(tool) }
+  claim every tool: Tool { result.has(tool) == @is_in_use(tool) }
+
+  assigned = @jobs.all_by(it => it.lathe).to_list()
+  var tools = Set<Tool>()
+  for done, (_, job) in assigned {
+    invariant every tool: Tool {
+      tools.has(tool) == any at in 0..done { assigned[at].1.needs.tools.has(tool) }
     }
+
+    tools.add_all(job.needs.tools)
   }
 
-  var tools = Set<Tool>()
-  for job in @assigned_jobs() { tools.add_all(job.needs.tools) }
+  prove every (name, job) in assigned {
+    every tool: Tool { job.needs.tools.has(tool) == @holds(name, tool) }
+  }
+
+  prove every name: JobName {
+    every tool: Tool {
+      if @holds(name, tool) { tools.has(tool) }
+    }
+  }
 
   tools
 }
 
 fn State.floor(self) -> Floor {
+  // The picker is shown all of the shop, and nothing that isn't in it.
+  claim result.queue.size == @queue().size
+  claim every at, entry in @queue() { identical(result.queue[at], entry.1) }
+  claim every job: Job { result.can_be_made(job) == @can_be_made(job) }
+  claim every tool: Tool { result.shared_tools.has(tool) == @is_shared(tool) }
+  claim every tool: Tool { result.tools_in_use.has(tool) == @is_in_use(tool) }
+
   Floor {
     queue: @queue().map(((_, job)) => job),
     lathes: @lathes.all().values(),
@@ -273,7 +310,7 @@ fn State.assign_job(edit self, lathe_name: LatheName, lathe: Lathe, mounted: Set
   (name, job) = queue[choice.chosen]
   prove every tool in job.needs.tools {
     every other: JobName {
-      if @holds(other, tool) { @shared_tools.row(tool) is none }
+      if @holds(other, tool) { not @is_shared(tool) }
     }
   }
 
@@ -327,6 +364,24 @@ fn acts_for(by: LatheName?, lathe: LatheName) -> Bool { by is none or by == lath
 
 // ## The terms of the claims
 
+spec fn State.is_queued(self, name: JobName) -> Bool { @jobs.row(name)?.status is some(:queued) }
+
+spec fn State.is_on(self, name: JobName, lathe: LatheName) -> Bool {
+  @jobs.row(name)?.status is some(:assigned(owner)) and owner == lathe
+}
+
+spec fn State.can_be_made(self, job: Job) -> Bool {
+  any name: LatheName {
+    @lathes.row(name) is some(lathe) and dispatch.can_make(lathe, job)
+  }
+}
+
+spec fn State.is_shared(self, tool: Tool) -> Bool { @shared_tools.row(tool) is not none }
+
+spec fn State.is_in_use(self, tool: Tool) -> Bool {
+  any name: JobName { @holds(name, tool) }
+}
+
 spec fn State.holds(self, name: JobName, tool: Tool) -> Bool {
   @jobs.row(name) is some(job) and job.status is :assigned(_) and job.needs.tools.has(tool)
 }
@@ -336,9 +391,7 @@ spec fn State.shares_safely(self) -> Bool {
   every tool: Tool {
     every first: JobName {
       every second: JobName {
-        if @holds(first, tool) and @holds(second, tool) {
-          first == second or @shared_tools.row(tool) is none
-        }
+        if @holds(first, tool) and @holds(second, tool) { first == second or not @is_shared(tool) }
       }
     }
   }
