@@ -2,7 +2,7 @@
 // discarded if the change fails.
 import server/saved_state
 import server/store
-import ./dispatch { Floor }
+import ./dispatch { Choice, Floor }
 import ./rejection { Rejection }
 import ./setup { Setup }
 import ./shop { Job, JobName, Lathe, LatheName, Needs, Status, Tool }
@@ -228,7 +228,7 @@ pub data Work {
 pub fn State.job_on(self, lathe: LatheName) -> (JobName, Job)? {
   claim match result {
     some((name, job)) => identical(@jobs.row(name), some(job)) and @is_on(name, lathe)
-    none => every name: JobName { not @is_on(name, lathe) }
+    none => @is_idle(lathe)
   }
 
   @jobs.find(it => it.lathe, lathe)
@@ -280,10 +280,38 @@ fn State.floor(self) -> Floor {
 
 // A lathe that already has a job gets the same one, so it's safe to ask again after a lost reply.
 pub fn State.next_work(edit self, lathe_name: LatheName, mounted: Set<Tool>) -> Work? {
+  // A known lathe is never refused, unless it reports more tools than it can hold.
+  spec before = old self
+  spec asker = before.lathes.row(lathe_name)
+  claim succeeds == (asker is some(known) and mounted.size <= known.positions)
+
+  // What's saved is the picker's choice, unless the lathe already had a job.
+  claim if succeeds and asker is some(known) {
+    if before.is_idle(lathe_name) {
+      @saves_choice(before, before.floor().choose(known, mounted), lathe_name)
+    } else {
+      identical(@jobs, before.jobs)
+    }
+  }
+
+  // The lathe is told of the job that's saved as its own, if there is one.
+  claim if succeeds {
+    match result {
+      some(work) =>
+        @is_on(work.name, lathe_name) and identical(@jobs.row(work.name), some(work.job))
+      none => @is_idle(lathe_name)
+    }
+  }
+
+  claim if (old self).shares_safely() { @shares_safely() }
+  claim if (old self).assignments_fit() { @assignments_fit() }
+  claim identical(@lathes, old @lathes) and @arrivals == old @arrivals
+  claim @only_dispatches_since(before, lathe_name)
+
   lathe = @lathes.get(lathe_name) else fail Rejection.no_such_lathe
   if mounted.size > lathe.positions { fail Rejection.too_many_tools }
-  @record_sighting(lathe_name, mounted)
   if @job_on(lathe_name) is none { @assign_job(lathe_name, lathe, mounted) }
+  @record_sighting(lathe_name, mounted)
 
   (name, job) = try @job_on(lathe_name)
   floor = @floor()
@@ -297,13 +325,8 @@ fn State.assign_job(edit self, lathe_name: LatheName, lathe: Lathe, mounted: Set
   claim if (old self).shares_safely() { @shares_safely() }
   claim if (old self).assignments_fit() { @assignments_fit() }
   claim identical(self, State { ..old self, jobs: @jobs })
-  claim every name: JobName {
-    was = (old @jobs).row(name)
-    now = @jobs.row(name)
-    only_skipped(was, now, false)
-      or (was?.status is some(:queued)
-        and (only_skipped(was, now, true) or only_assigned(was, now, lathe_name)))
-  }
+  claim @only_dispatches_since(old self, lathe_name)
+  claim @saves_choice(old self, (old self).floor().choose(lathe, mounted), lathe_name)
 
   choice = @floor().choose(lathe, mounted) else return
   queue = @queue()
@@ -370,6 +393,10 @@ spec fn State.is_on(self, name: JobName, lathe: LatheName) -> Bool {
   @jobs.row(name)?.status is some(:assigned(owner)) and owner == lathe
 }
 
+spec fn State.is_idle(self, lathe: LatheName) -> Bool {
+  every name: JobName { not @is_on(name, lathe) }
+}
+
 spec fn State.can_be_made(self, job: Job) -> Bool {
   any name: LatheName {
     @lathes.row(name) is some(lathe) and dispatch.can_make(lathe, job)
@@ -424,4 +451,31 @@ spec fn only_skipped(was: Job?, now: Job?, is_passed_over: Bool) -> Bool {
 // The job is as it was, but that it's now on the lathe.
 spec fn only_assigned(was: Job?, now: Job?, lathe: LatheName) -> Bool {
   was is some(job) and identical(now, some(Job { ..job, status: :assigned(lathe) }))
+}
+
+// No job has changed, except that queued ones may have been passed over or given to this lathe.
+spec fn State.only_dispatches_since(self, before: State, lathe: LatheName) -> Bool {
+  every name: JobName {
+    was = before.jobs.row(name)
+    now = @jobs.row(name)
+    only_skipped(was, now, false)
+      or (before.is_queued(name)
+        and (only_skipped(was, now, true) or only_assigned(was, now, lathe)))
+  }
+}
+
+// The chosen job is on the lathe, each that was passed over has one more skip, and no other job has
+// changed.
+spec fn State.saves_choice(self, before: State, picked: Choice?, lathe: LatheName) -> Bool {
+  choice = picked else return identical(@jobs, before.jobs)
+  queue = before.queue()
+  every name: JobName {
+    was = before.jobs.row(name)
+    now = @jobs.row(name)
+    if queue.get(choice.chosen)?.0 == name {
+      only_assigned(was, now, lathe)
+    } else {
+      only_skipped(was, now, any at in choice.passed_over { queue.get(at)?.0 == name })
+    }
+  }
 }
