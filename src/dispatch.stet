@@ -157,7 +157,7 @@ pub spec fn Floor.can_be_made(self, job: Job) -> Bool {
   any lathe in @lathes { can_make(lathe, job) }
 }
 
-spec fn Floor.reserves(self, job: Job, tool: Tool) -> Bool {
+pub spec fn Floor.reserves(self, job: Job, tool: Tool) -> Bool {
   at_limit(job) and @can_be_made(job) and job.needs.tools.has(tool)
 }
 
@@ -166,12 +166,12 @@ spec fn Floor.is_unavailable(self, tool: Tool, at: Int) -> Bool {
     and (@tools_in_use.has(tool) or any older in 0..at { @reserves(@queue[older], tool) })
 }
 
-spec fn Floor.can_start(self, lathe: Lathe, at: Int) -> Bool {
+pub spec fn Floor.can_start(self, lathe: Lathe, at: Int) -> Bool {
   can_make(lathe, @queue[at])
     and every tool in @queue[at].needs.tools { not @is_unavailable(tool, at) }
 }
 
-spec fn Floor.goes_before(self, first: Int, other: Int, mounted: Set<Tool>) -> Bool {
+pub spec fn Floor.goes_before(self, first: Int, other: Int, mounted: Set<Tool>) -> Bool {
   if at_limit(@queue[other]) { return at_limit(@queue[first]) and first <= other }
   changes = setup.changes_needed(mounted, @queue[first].needs.tools, @shared_tools)
   other_changes = setup.changes_needed(mounted, @queue[other].needs.tools, @shared_tools)

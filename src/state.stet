@@ -1,5 +1,7 @@
 // The saved data, and the only code that can change it. A change runs on a draft, which is
 // discarded if the change fails.
+part proofs/state
+
 import server/saved_state
 import server/store
 import ./dispatch { Choice, Floor }
@@ -186,19 +188,7 @@ pub fn State.job(self, name: JobName) -> Job { @jobs.get(name) else fail Rejecti
 
 // Returns the queued jobs, oldest first.
 pub fn State.queue(self) -> List<(JobName, Job)> {
-  claim every entry in result {
-    @jobs.row(entry.0) is some(job) and identical(job, entry.1) and job.status is :queued
-  }
-
-  claim every name: JobName {
-    if @is_queued(name) {
-      any entry in result { entry.0 == name }
-    }
-  }
-
-  claim every later in 0..result.size {
-    every earlier in 0..later { result[earlier].1.arrival <= result[later].1.arrival }
-  }
+  claim @is_listed_by(result)
 
   @jobs.all_by(it => it.queue).to_list()
 }
@@ -263,12 +253,7 @@ fn State.tools_in_use(self) -> Set<Tool> {
 }
 
 fn State.floor(self) -> Floor {
-  // The picker is shown all of the shop, and nothing that isn't in it.
-  claim result.queue.size == @queue().size
-  claim every at, entry in @queue() { identical(result.queue[at], entry.1) }
-  claim every job: Job { result.can_be_made(job) == @can_be_made(job) }
-  claim every tool: Tool { result.shared_tools.has(tool) == @is_shared(tool) }
-  claim every tool: Tool { result.tools_in_use.has(tool) == @is_in_use(tool) }
+  claim @is_shown_by(result, @queue())
 
   Floor {
     queue: @queue().map(((_, job)) => job),
@@ -303,6 +288,12 @@ pub fn State.next_work(edit self, lathe_name: LatheName, mounted: Set<Tool>) -> 
     }
   }
 
+  // Whatever the picker says, an idle lathe never leaves a job that it could start for nothing, or
+  // for one that should have waited.
+  claim if succeeds and asker is some(known) and before.is_idle(lathe_name) {
+    @is_fair_since(before, lathe_name, known, mounted)
+  }
+
   claim if (old self).shares_safely() { @shares_safely() }
   claim if (old self).assignments_fit() { @assignments_fit() }
   claim identical(@lathes, old @lathes) and @arrivals == old @arrivals
@@ -321,15 +312,27 @@ pub fn State.next_work(edit self, lathe_name: LatheName, mounted: Set<Tool>) -> 
 }
 
 fn State.assign_job(edit self, lathe_name: LatheName, lathe: Lathe, mounted: Set<Tool>) {
-  proved require identical(@lathes.row(lathe_name), some(lathe))
+  proved require identical(@lathes.row(lathe_name), some(lathe)) and @is_idle(lathe_name)
   claim if (old self).shares_safely() { @shares_safely() }
   claim if (old self).assignments_fit() { @assignments_fit() }
   claim identical(self, State { ..old self, jobs: @jobs })
   claim @only_dispatches_since(old self, lathe_name)
   claim @saves_choice(old self, (old self).floor().choose(lathe, mounted), lathe_name)
 
-  choice = @floor().choose(lathe, mounted) else return
+  claim @is_fair_since(old self, lathe_name, lathe, mounted)
+
+  floor = @floor()
   queue = @queue()
+  picked = floor.choose(lathe, mounted)
+  prove every rival: JobName {
+    if @jobs.row(rival) is some(waiting) and @could_start(lathe, rival) {
+      picked is some(choice) and @may_go_before(queue[choice.chosen].1, waiting, mounted)
+    }
+  } by {
+    choice_is_fair(self, queue, floor, lathe, mounted, picked?.chosen, rival)
+  }
+
+  choice = picked else return
   (name, job) = queue[choice.chosen]
   prove every tool in job.needs.tools {
     every other: JobName {
@@ -413,6 +416,73 @@ spec fn State.holds(self, name: JobName, tool: Tool) -> Bool {
   @jobs.row(name) is some(job) and job.status is :assigned(_) and job.needs.tools.has(tool)
 }
 
+// Whether `name` is a queued job that keeps the tool from those that arrived when `arrival` did.
+spec fn State.reserves(self, name: JobName, tool: Tool, arrival: Int) -> Bool {
+  job = @jobs.row(name) else return false
+  job.status is :queued
+    and job.arrival <= arrival
+    and job.skips == job.skip_limit
+    and job.needs.tools.has(tool)
+    and @can_be_made(job)
+}
+
+// The job is queued, the lathe can make it, and no other job has or reserves its shared tools.
+spec fn State.could_start(self, lathe: Lathe, name: JobName) -> Bool {
+  job = @jobs.row(name) else return false
+  job.status is :queued and dispatch.can_make(lathe, job) and every tool in job.needs.tools {
+    is_reserved = any other: JobName { other != name and @reserves(other, tool, job.arrival) }
+    not (@is_shared(tool) and (@is_in_use(tool) or is_reserved))
+  }
+}
+
+// A job at its limit only waits for an older one at its limit. Any other also waits for one that
+// needs fewer changes, or is older and needs as many.
+spec fn State.may_go_before(self, first: Job, other: Job, mounted: Set<Tool>) -> Bool {
+  is_due = first.skips == first.skip_limit
+  is_older = first.arrival <= other.arrival
+  if other.skips == other.skip_limit { return is_due and is_older }
+  saving = @changes_for(other, mounted) - @changes_for(first, mounted)
+  is_due or saving > 0 or (saving == 0 and is_older)
+}
+
+spec fn State.changes_for(self, job: Job, mounted: Set<Tool>) -> Int {
+  going_in = job.needs.tools.keys().count(tool => not mounted.has(tool))
+  coming_out = mounted.keys().count(tool => @is_shared(tool) and not job.needs.tools.has(tool))
+  max(going_in, coming_out)
+}
+
+// The list has each queued job and no other, oldest first.
+spec fn State.is_listed_by(self, queue: [(JobName, Job)]) -> Bool {
+  has_no_other = every (name, job) in queue {
+    identical(@jobs.row(name), some(job)) and job.status is :queued
+  }
+
+  has_each = every name: JobName {
+    if @is_queued(name) {
+      any entry in queue { entry.0 == name }
+    }
+  }
+
+  is_in_order = every later in 0..queue.size {
+    every earlier in 0..later { queue[earlier].1.arrival <= queue[later].1.arrival }
+  }
+
+  has_no_other and has_each and is_in_order
+}
+
+// The floor has all of the shop, and nothing that isn't in it.
+spec fn State.is_shown_by(self, floor: Floor, queue: [(JobName, Job)]) -> Bool {
+  has_queue = floor.queue.size == queue.size
+    and every at, entry in queue { identical(floor.queue[at], entry.1) }
+  has_lathes = every job: Job { floor.can_be_made(job) == @can_be_made(job) }
+  has_tools = every tool: Tool {
+    floor.shared_tools.has(tool) == @is_shared(tool)
+      and floor.tools_in_use.has(tool) == @is_in_use(tool)
+  }
+
+  has_queue and has_lathes and has_tools
+}
+
 // No two assigned jobs need the same shared tool.
 spec fn State.shares_safely(self) -> Bool {
   every tool: Tool {
@@ -476,6 +546,25 @@ spec fn State.saves_choice(self, before: State, picked: Choice?, lathe: LatheNam
       only_assigned(was, now, lathe)
     } else {
       only_skipped(was, now, any at in choice.passed_over { queue.get(at)?.0 == name })
+    }
+  }
+}
+
+// If there was a job that the lathe could start, it now has that one, or one that may go before it.
+spec fn State.is_fair_since(
+  self,
+  before: State,
+  lathe_name: LatheName,
+  lathe: Lathe,
+  mounted: Set<Tool>,
+) -> Bool {
+  every rival: JobName {
+    if before.jobs.row(rival) is some(waiting) and before.could_start(lathe, rival) {
+      not @is_idle(lathe_name) and every name: JobName {
+        if @jobs.row(name) is some(job) and @is_on(name, lathe_name) {
+          before.may_go_before(job, waiting, mounted)
+        }
+      }
     }
   }
 }
