@@ -1,0 +1,181 @@
+// The terms that the claims about the saved data are written in. Nothing here runs.
+part of state
+
+spec fn State.is_queued(self, name: JobName) -> Bool { @jobs.row(name)?.status is some(:queued) }
+
+spec fn State.is_on(self, name: JobName, lathe: LatheName) -> Bool {
+  @jobs.row(name)?.status is some(:assigned(owner)) and owner == lathe
+}
+
+spec fn State.is_idle(self, lathe: LatheName) -> Bool {
+  every name: JobName { not @is_on(name, lathe) }
+}
+
+spec fn State.can_be_made(self, job: Job) -> Bool {
+  any name: LatheName {
+    @lathes.row(name) is some(lathe) and dispatch.can_make(lathe, job)
+  }
+}
+
+spec fn State.is_shared(self, tool: Tool) -> Bool { @shared_tools.row(tool) is not none }
+
+spec fn State.is_in_use(self, tool: Tool) -> Bool {
+  any name: JobName { @holds(name, tool) }
+}
+
+spec fn State.holds(self, name: JobName, tool: Tool) -> Bool {
+  @jobs.row(name) is some(job) and job.status is :assigned(_) and job.needs.tools.has(tool)
+}
+
+// Whether `name` is a queued job that keeps the tool from those that arrived when `arrival` did.
+spec fn State.reserves(self, name: JobName, tool: Tool, arrival: Int) -> Bool {
+  job = @jobs.row(name) else return false
+  job.status is :queued
+    and job.arrival <= arrival
+    and job.skips == job.skip_limit
+    and job.needs.tools.has(tool)
+    and @can_be_made(job)
+}
+
+// The job is queued, the lathe can make it, and no other job has or reserves its shared tools.
+spec fn State.could_start(self, lathe: Lathe, name: JobName) -> Bool {
+  job = @jobs.row(name) else return false
+  job.status is :queued and dispatch.can_make(lathe, job) and every tool in job.needs.tools {
+    is_reserved = any other: JobName { other != name and @reserves(other, tool, job.arrival) }
+    not (@is_shared(tool) and (@is_in_use(tool) or is_reserved))
+  }
+}
+
+// A job at its limit only waits for an older one at its limit. Any other also waits for one that
+// needs fewer changes, or is older and needs as many.
+spec fn State.may_go_before(self, first: Job, other: Job, mounted: Set<Tool>) -> Bool {
+  is_due = first.skips == first.skip_limit
+  is_older = first.arrival <= other.arrival
+  if other.skips == other.skip_limit { return is_due and is_older }
+  saving = @changes_for(other, mounted) - @changes_for(first, mounted)
+  is_due or saving > 0 or (saving == 0 and is_older)
+}
+
+spec fn State.changes_for(self, job: Job, mounted: Set<Tool>) -> Int {
+  going_in = job.needs.tools.keys().count(tool => not mounted.has(tool))
+  coming_out = mounted.keys().count(tool => @is_shared(tool) and not job.needs.tools.has(tool))
+  max(going_in, coming_out)
+}
+
+// The list has each queued job and no other, oldest first.
+spec fn State.is_listed_by(self, queue: [(JobName, Job)]) -> Bool {
+  has_no_other = every (name, job) in queue {
+    identical(@jobs.row(name), some(job)) and job.status is :queued
+  }
+
+  has_each = every name: JobName {
+    if @is_queued(name) {
+      any entry in queue { entry.0 == name }
+    }
+  }
+
+  is_in_order = every later in 0..queue.size {
+    every earlier in 0..later { queue[earlier].1.arrival <= queue[later].1.arrival }
+  }
+
+  has_no_other and has_each and is_in_order
+}
+
+// The floor has all of the shop, and nothing that isn't in it.
+spec fn State.is_shown_by(self, floor: Floor, queue: [(JobName, Job)]) -> Bool {
+  has_queue = floor.queue.size == queue.size
+    and every at, entry in queue { identical(floor.queue[at], entry.1) }
+  has_lathes = every job: Job { floor.can_be_made(job) == @can_be_made(job) }
+  has_tools = every tool: Tool {
+    floor.shared_tools.has(tool) == @is_shared(tool)
+      and floor.tools_in_use.has(tool) == @is_in_use(tool)
+  }
+
+  has_queue and has_lathes and has_tools
+}
+
+// No two assigned jobs need the same shared tool.
+spec fn State.shares_safely(self) -> Bool {
+  every tool: Tool {
+    every first: JobName {
+      every second: JobName {
+        if @holds(first, tool) and @holds(second, tool) { first == second or not @is_shared(tool) }
+      }
+    }
+  }
+}
+
+// Every assigned job is on a lathe that exists, and that can make it.
+spec fn State.assignments_fit(self) -> Bool {
+  every name: JobName {
+    if @jobs.row(name) is some(job) and job.status is :assigned(lathe_name) {
+      @lathes.row(lathe_name) is some(lathe) and dispatch.can_make(lathe, job)
+    }
+  }
+}
+
+pub proof fn new_shop_is_safe() {
+  claim State {}.shares_safely() and State {}.assignments_fit()
+}
+
+// The job is as it was, but for one more skip if it was passed over.
+spec fn only_skipped(was: Job?, now: Job?, is_passed_over: Bool) -> Bool {
+  earlier = was else return now is none
+  now is some(later)
+    and identical(later.needs, earlier.needs)
+    and later.arrival == earlier.arrival
+    and later.skip_limit == earlier.skip_limit
+    and later.status == earlier.status
+    and later.skips == earlier.skips + if is_passed_over { 1 } else { 0 }
+}
+
+// The job is as it was, but that it's now on the lathe.
+spec fn only_assigned(was: Job?, now: Job?, lathe: LatheName) -> Bool {
+  was is some(job) and identical(now, some(Job { ..job, status: :assigned(lathe) }))
+}
+
+// No job has changed, except that queued ones may have been passed over or given to this lathe.
+spec fn State.only_dispatches_since(self, before: State, lathe: LatheName) -> Bool {
+  every name: JobName {
+    was = before.jobs.row(name)
+    now = @jobs.row(name)
+    only_skipped(was, now, false)
+      or (before.is_queued(name)
+        and (only_skipped(was, now, true) or only_assigned(was, now, lathe)))
+  }
+}
+
+// The chosen job is on the lathe, each that was passed over has one more skip, and no other job has
+// changed.
+spec fn State.saves_choice(self, before: State, picked: Choice?, lathe: LatheName) -> Bool {
+  choice = picked else return identical(@jobs, before.jobs)
+  queue = before.queue()
+  every name: JobName {
+    was = before.jobs.row(name)
+    now = @jobs.row(name)
+    if queue.get(choice.chosen)?.0 == name {
+      only_assigned(was, now, lathe)
+    } else {
+      only_skipped(was, now, any at in choice.passed_over { queue.get(at)?.0 == name })
+    }
+  }
+}
+
+// If there was a job that the lathe could start, it now has that one, or one that may go before it.
+spec fn State.is_fair_since(
+  self,
+  before: State,
+  lathe_name: LatheName,
+  lathe: Lathe,
+  mounted: Set<Tool>,
+) -> Bool {
+  every rival: JobName {
+    if before.jobs.row(rival) is some(waiting) and before.could_start(lathe, rival) {
+      not @is_idle(lathe_name) and every name: JobName {
+        if @jobs.row(name) is some(job) and @is_on(name, lathe_name) {
+          before.may_go_before(job, waiting, mounted)
+        }
+      }
+    }
+  }
+}
