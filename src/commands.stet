@@ -6,6 +6,18 @@ import ./replies
 import ./state { State }
 
 pub fn run(edit state: State, caller: Caller, command: Command) -> Text {
+  // The reply to NEXT describes the work that was found for the caller's own lathe and report.
+  claim if succeeds and command is :next(reported) {
+    any State.next_work(_, asker, tools) returned found {
+      caller == :terminal(asker)
+        and identical(tools, reported)
+        and result
+          == if found is some(work) { replies.ok(replies.work_lines(work)) } else { replies.ok() }
+    }
+  }
+
+  claim State.next_work.calls.size <= 1
+
   if not caller.may_run(command) { fail Rejection.not_allowed }
   match command {
     :set_lathe(name, lathe) => state.set_lathe(name, lathe)

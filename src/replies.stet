@@ -5,6 +5,8 @@ import ./shop { Diameter, Job, JobName, Lathe, LatheName, Name, Tool }
 import ./state { SharedTool, Work }
 
 pub fn ok(lines: [Text] = []) -> Text {
+  claim result.bytes == "OK {lines.size}".bytes + lines.flat_map(line => "\n{line}".bytes)
+
   var reply = "OK {lines.size}"
   for line in lines { reply.add("\n{line}") }
 
@@ -38,6 +40,18 @@ pub fn job_details(name: JobName, job: Job) -> Text {
 
 // Returns a line for the job, and then one for each tool change.
 pub fn work_lines(work: Work) -> List<Text> {
+  claim result.size == 1 + work.setup.change_count()
+  claim result[0].starts_with("RUN {work.name} ")
+  claim every at in 0..work.setup.change_count() {
+    line = result[at + 1]
+    match (work.setup.unload.get(at), work.setup.load.get(at)) {
+      (some(out), some(tool)) => line == "SWAP {out} {tool_to_load(work, tool)}"
+      (some(out), none) => line == "UNLOAD {out}"
+      (none, some(tool)) => line == "LOAD {tool_to_load(work, tool)}"
+      (none, none) => false
+    }
+  }
+
   Setup { unload, load } = work.setup
   swaps = min(unload.size, load.size)
   var lines: List<Text> = ["RUN {job_line(work.name, work.job)}"]
@@ -49,6 +63,8 @@ pub fn work_lines(work: Work) -> List<Text> {
 }
 
 fn tool_to_load(work: Work, tool: Tool) -> Text {
+  claim result == tool or result.starts_with("{tool} FROM ")
+
   if work.fetch_from.get(tool) is some(lathe) { "{tool} FROM {lathe}" } else { tool }
 }
 

@@ -5,6 +5,12 @@ import ./shop { Positions, Tool }
 
 pub data Setup { unload: List<Tool>, load: List<Tool> }
 
+pub spec fn Setup.applied_to(self, mounted: Set<Tool>) -> [Tool] {
+  mounted.keys().filter(tool => not @unload.has(tool)) + @load
+}
+
+pub spec fn Setup.change_count(self) -> Int { max(@unload.size, @load.size) }
+
 // Each missing tool goes in, and each shared one that isn't needed comes out. Swapping one tool for
 // another is one change.
 pub spec fn changes_needed(mounted: Set<Tool>, needed: Set<Tool>, shared_tools: Set<Tool>) -> Int {
@@ -42,7 +48,7 @@ pub fn plan(
   claim result.unload.all_distinct(tool => tool) and result.load.all_distinct(tool => tool)
 
   // Afterward the tools fit, the job has all of its own, and no other shared tool is left in.
-  spec turret = mounted.keys().filter(tool => not result.unload.has(tool)) + result.load
+  spec turret = result.applied_to(mounted)
   claim turret.size <= positions
   claim every tool in needed { turret.has(tool) }
   claim every tool in turret { needed.has(tool) or not shared_tools.has(tool) }
@@ -51,7 +57,7 @@ pub fn plan(
   claim every tool in result.unload { shared_tools.has(tool) or turret.size == positions }
 
   // It takes as many changes as the job was picked for.
-  claim max(result.unload.size, result.load.size) == changes_needed(mounted, needed, shared_tools)
+  claim result.change_count() == changes_needed(mounted, needed, shared_tools)
 
   may_stay = mounted.keys().filter(tool => not needed.has(tool) and not shared_tools.has(tool))
   kept = soonest_first(may_stay, upcoming).first_items(positions - needed.size)

@@ -160,6 +160,7 @@ pub fn State.unshare_tool(edit self, tool: Tool) {
 fn State.record_sighting(edit self, lathe: LatheName, mounted: Set<Tool>) {
   claim if (old self).shares_safely() { @shares_safely() }
   claim identical(self, State { ..old self, shared_tools: @shared_tools })
+  claim every tool: Tool { @is_shared(tool) == (old self).is_shared(tool) }
 
   for (tool, shared) in @shared_tools.all().to_list() {
     was_here = shared.last_seen_on == lathe
@@ -294,8 +295,20 @@ pub fn State.next_work(edit self, lathe_name: LatheName, mounted: Set<Tool>) -> 
     @is_fair_since(before, lathe_name, known, mounted)
   }
 
-  claim if (old self).shares_safely() { @shares_safely() }
-  claim if (old self).assignments_fit() { @assignments_fit() }
+  // After the swaps the tools fit, the job has all of its own, and no other shared tool is left in.
+  // There are as many swaps as the job was picked for.
+  claim if succeeds and asker is some(known) and result is some(work) {
+    turret = work.setup.applied_to(mounted)
+    needed = work.job.needs.tools
+    turret.size <= known.positions
+      and every tool in needed { turret.has(tool) }
+      and every tool in turret { needed.has(tool) or not before.is_shared(tool) }
+      and work.setup.change_count() == before.changes_for(work.job, mounted)
+  }
+
+  // The proofs of `State.rules` rest on these.
+  claim if before.shares_safely() { @shares_safely() }
+  claim if before.assignments_fit() { @assignments_fit() }
   claim identical(@lathes, old @lathes) and @arrivals == old @arrivals
   claim @only_dispatches_since(before, lathe_name)
 
@@ -308,6 +321,7 @@ pub fn State.next_work(edit self, lathe_name: LatheName, mounted: Set<Tool>) -> 
   floor = @floor()
   upcoming = floor.forecast(lathe, mounted, job)
   changes = setup.plan(lathe.positions, mounted, job.needs.tools, floor.shared_tools, upcoming)
+  proof same_changes(before, floor.shared_tools, job, mounted)
   Work { name, job, setup: changes, fetch_from: @find_elsewhere(changes.load, lathe_name) }
 }
 
