@@ -6,3 +6,5 @@ limits src/main.stet
   may read $BACKUP_SENT
   may edit $--data, data
   nobody may use saved_state.Tx.skip_proof
+  // talk.stet makes each change by commands.run, whose claims say which command may do what.
+  only src/talk may use saved_state.Database.change

@@ -3,9 +3,24 @@ import ./access { Caller }
 import ./protocol { Command, Query }
 import ./rejection { Rejection }
 import ./replies
+import ./shop { JobName, LatheName, Status }
 import ./state { State }
 
 pub fn run(edit state: State, caller: Caller, command: Command) -> Text {
+  // No command moves a job, unless it's the one for that move and its sender may make it.
+  claim every name: JobName {
+    was = (old state).saved_job(name)?.status
+    now = state.saved_job(name)?.status
+    was == now or asks_for_move(caller, command, name, was, now)
+  }
+
+  // Only NEXT counts a skip.
+  claim every name: JobName {
+    if (old state).saved_job(name) is some(was) and state.saved_job(name) is some(now) {
+      now.skips == was.skips or command is :next(_)
+    }
+  }
+
   // The reply to NEXT describes the work that was found for the caller's own lathe and report.
   claim if succeeds and command is :next(reported) {
     any State.next_work(_, asker, tools) returned found {
@@ -37,6 +52,29 @@ pub fn run(edit state: State, caller: Caller, command: Command) -> Text {
   }
 
   replies.ok()
+}
+
+spec fn asks_for_move(
+  caller: Caller,
+  command: Command,
+  name: JobName,
+  was: Status?,
+  now: Status?,
+) -> Bool {
+  match (was, now) {
+    (none, some(:queued)) => caller is :planner and command is :add(job, _, _) and job == name
+    (some(:queued), none) => caller is :planner and command == :cancel(name)
+    (some(:queued), some(:assigned(lathe))) => caller == :terminal(lathe) and command is :next(_)
+    (some(:assigned(lathe)), some(:queued)) =>
+      speaks_for(caller, lathe) and command == :hand_back(name)
+    (some(:assigned(lathe)), some(:done(_))) =>
+      speaks_for(caller, lathe) and command == :confirm(name)
+    else => false
+  }
+}
+
+spec fn speaks_for(caller: Caller, lathe: LatheName) -> Bool {
+  caller is :planner or caller == :terminal(lathe)
 }
 
 pub fn answer(state: State, query: Query) -> Text {
