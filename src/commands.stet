@@ -21,6 +21,26 @@ pub fn run(edit state: State, caller: Caller, command: Command) -> Text {
     }
   }
 
+  // A job that was accepted is in the queue, just as it was asked for.
+  claim if succeeds and command is :add(name, needs, skip_limit) {
+    state.saved_job(name) is some(job)
+      and job.status is :queued
+      and identical(job.needs, needs)
+      and job.skip_limit == skip_limit
+  }
+
+  // No job is stuck. A queued one can be canceled, and an assigned one confirmed or handed back.
+  claim if command is :cancel(name) and caller is :planner and (old state).is_queued(name) {
+    succeeds and state.saved_job(name) is none
+  }
+
+  claim if command is :confirm(name) | :hand_back(name) {
+    if (old state).saved_job(name)?.status is some(:assigned(lathe)) and speaks_for(caller, lathe) {
+      wanted: Status = if command is :confirm(_) { :done(lathe) } else { :queued }
+      succeeds and state.saved_job(name)?.status == wanted
+    }
+  }
+
   // The reply to NEXT describes the work that was found for the caller's own lathe and report.
   claim if succeeds and command is :next(reported) {
     any State.next_work(_, asker, tools) returned found {
@@ -32,6 +52,7 @@ pub fn run(edit state: State, caller: Caller, command: Command) -> Text {
   }
 
   claim State.next_work.calls.size <= 1
+  claim if caller is :terminal(_) and command is :next(_) { succeeds or State.next_work failed _ }
 
   if not caller.may_run(command) { fail Rejection.not_allowed }
   match command {

@@ -3,7 +3,9 @@ part of state
 
 pub spec fn State.saved_job(self, name: JobName) -> Job? { @jobs.row(name) }
 
-spec fn State.is_queued(self, name: JobName) -> Bool { @jobs.row(name)?.status is some(:queued) }
+pub spec fn State.is_queued(self, name: JobName) -> Bool {
+  @jobs.row(name)?.status is some(:queued)
+}
 
 spec fn State.is_on(self, name: JobName, lathe: LatheName) -> Bool {
   @jobs.row(name)?.status is some(:assigned(owner)) and owner == lathe
