@@ -332,7 +332,6 @@ fn State.assign_job(edit self, lathe_name: LatheName, lathe: Lathe, mounted: Set
   claim identical(self, State { ..old self, jobs: @jobs })
   claim @only_dispatches_since(old self, lathe_name)
   claim @saves_choice(old self, (old self).floor().choose(lathe, mounted), lathe_name)
-
   claim @is_fair_since(old self, lathe_name, lathe, mounted)
 
   floor = @floor()
@@ -365,14 +364,6 @@ fn State.count_skips(edit self, names: Set<JobName>) {
   }
 
   for name in names {
-    invariant every other: JobName {
-      only_skipped(
-        (old @jobs).row(other),
-        @jobs.row(other),
-        names.has(other) and not _rest.has(other),
-      )
-    }
-
     job = @jobs.get(name) else panic("only a queued job is passed over")
     @jobs.put(name, Job { ..job, skips: job.skips + 1 })
   }

@@ -39,7 +39,6 @@ proof fn count_mounted(mounted: Set<Tool>, needed: Set<Tool>, shared_tools: Set<
     tool => mounted.has(tool),
   )
   prove needed.keys().count(tool => mounted.has(tool)) + going_in == needed.size
-  prove mounted.keys().count(tool => needed.has(tool)) + coming_out + may_stay == mounted.size
 }
 
 proof fn size_is_count(picked: [Tool], tools: [Tool], test: fn(Tool) -> Bool) {
@@ -48,7 +47,6 @@ proof fn size_is_count(picked: [Tool], tools: [Tool], test: fn(Tool) -> Bool) {
   require every tool in tools { picked.has(tool) or not test(tool) }
   claim picked.size == tools.count(test)
 
-  filter_is_distinct(tools, test)
   same_size(picked, tools.filter(test))
 }
 

@@ -25,6 +25,8 @@ proof fn choice_is_fair(
   if not state.could_start(lathe, rival) { return }
   if queue.find_where(entry => entry.0 == rival) is some(at) {
     picker_can_start(state, queue, floor, lathe, at)
+
+    // Both jobs' changes are counted as the picker counts them.
     same_changes(state, floor.shared_tools, queue[at].1, mounted)
     if chosen is some(place) {
       same_changes(state, floor.shared_tools, queue[place].1, mounted)
@@ -44,6 +46,7 @@ proof fn picker_can_start(
   require every older in 0..at { queue[older].0 != queue[at].0 }
   claim floor.can_start(lathe, at)
 
+  // A reservation that the picker sees is also a saved job's, and `could_start` rules it out.
   prove every older in 0..at {
     every tool: Tool {
       if floor.reserves(floor.queue[older], tool) {
