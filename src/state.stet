@@ -334,18 +334,19 @@ fn State.assign_job(edit self, lathe_name: LatheName, lathe: Lathe, mounted: Set
   claim @saves_choice(old self, (old self).floor().choose(lathe, mounted), lathe_name)
   claim @is_fair_since(old self, lathe_name, lathe, mounted)
 
-  floor = @floor()
-  queue = @queue()
-  picked = floor.choose(lathe, mounted)
+  picked = @floor().choose(lathe, mounted)
+  spec floor = @floor()
+  spec listed = @queue()
   prove every rival: JobName {
     if @jobs.row(rival) is some(waiting) and @could_start(lathe, rival) {
-      picked is some(choice) and @may_go_before(queue[choice.chosen].1, waiting, mounted)
+      picked is some(choice) and @may_go_before(listed[choice.chosen].1, waiting, mounted)
     }
   } by {
-    choice_is_fair(self, queue, floor, lathe, mounted, picked?.chosen, rival)
+    choice_is_fair(self, listed, floor, lathe, mounted, picked?.chosen, rival)
   }
 
   choice = picked else return
+  queue = @queue()
   (name, job) = queue[choice.chosen]
   prove every tool in job.needs.tools {
     every other: JobName {
