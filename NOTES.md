@@ -21,7 +21,8 @@ SPEC.md leaves these open. Each has the answer that the program gives today.
 4. Unless a job is at its limit, my lathe gets the one that needs the fewest tool changes.
 5. After the swaps that I'm told to make, every tool that the job needs is mounted.
 6. A job stays with one lathe until it's confirmed or handed back, and is never lost, even if a
-   connection drops or the server crashes.
+   connection drops or the server crashes. Only a planner can cancel it, and only while it's queued.
+7. My job keeps the needs, the place in the queue and the skip limit that it was added with.
 
 ## Other rules
 - A lathe has one job at a time. If it asks again, it gets the same job, with swaps worked out from
