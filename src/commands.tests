@@ -1,3 +1,4 @@
+import tasks
 import ./sample_shop { ask, plan, shop_with }
 import ./shop { LatheName }
 
@@ -270,4 +271,41 @@ test "the look ahead doesn't count on a shared tool that's coming out" {
   expect changes_for(edit shop, "L1", "A,B,X") == "SWAP A C; SWAP X D"
   expect ask(edit shop, "L1", "DONE NOW") == "OK 0"
   expect next_job(edit shop, "L1", "B,C,D") == "SOON"
+}
+
+// ## Memory
+
+test "no request needs room for another copy of the queued jobs' tools" {
+  tools = List.filled_by(100, i => "T{i.zero_pad(31)}").join(",")
+  var shop =
+    shop_with(["LATHE L1 100 20 STEEL", "LATHE L2 100 20 STEEL", "SHARE X", "ADD HELD 9 STEEL A"])
+  expect next_job(edit shop, "L2", "A") == "HELD"
+  for i in 0..200 { expect plan(edit shop, "ADD J{i} 9 STEEL {tools}") == "OK 0" }
+  expect plan(edit shop, "ADD EASY 9 STEEL A") == "OK 0"
+
+  requests: List<(LatheName?, Text)> = [
+    ("L1", "NEXT A"),  // This passes over all of the large jobs.
+    ("L2", "NEXT A"),
+    ("L2", "DONE HELD"),
+    ("L2", "RETURN HELD"),
+    (none, "LATHE L3 1 20 STEEL"),
+    (none, "RETIRE L1"),
+    (none, "SHARE A"),
+    (none, "UNSHARE X"),
+    (none, "ADD NEW 9 STEEL A"),
+    (none, "CANCEL J0"),
+    (none, "QUEUE"),
+    (none, "JOB J0"),
+    (none, "LATHES"),
+    (none, "TOOLS"),
+  ]
+  for (terminal, line) in requests {
+    // The names of the tools alone take 640 KB.
+    reply = tasks.isolated(limits: tasks.Limits { memory: 512 << 10 }, () => {
+      var draft = copy shop
+      if terminal is some(lathe) { ask(edit draft, lathe, line) } else { plan(edit draft, line) }
+    })
+
+    expect reply.starts_with("OK")
+  }
 }
