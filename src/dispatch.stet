@@ -1,6 +1,6 @@
 // Decides which job a lathe gets.
 import ./setup
-import ./shop { Job, Lathe, Tool }
+import ./shop { Job, Lathe, Needs, Tool }
 
 // All that a choice depends on, apart from the lathe that's asking.
 pub data Floor {
@@ -129,17 +129,17 @@ fn Floor.rank(self, job: Job, mounted: Set<Tool>) -> Int {
   if job.is_due() { -1 } else { setup.count_changes(mounted, job.needs.tools, @shared_tools) }
 }
 
-// Returns the tools of each queued job that fits the lathe, in the order that it would pick them
+// Returns the needs of each queued job that fits the lathe, in the order that it would pick them
 // after `current` if it never ran out of positions. It's only a guess, since other lathes take jobs
 // too.
-pub fn Floor.forecast(self, lathe: Lathe, mounted: Set<Tool>, current: Job) -> List<Set<Tool>> {
+pub fn Floor.forecast(self, lathe: Lathe, mounted: Set<Tool>, current: Job) -> List<Frozen<Needs>> {
   at_hand = mounted.difference(@shared_tools).union(current.needs.tools)
   var ranked = List<(Int, Int)>()
   for at, job in @queue {
     if lathe.fits(job.needs) { ranked.push((@rank(job, at_hand), at)) }
   }
 
-  ranked.sorted().map(((_, at)) => @queue[at].needs.tools)
+  ranked.sorted().map(((_, at)) => @queue[at].needs)
 }
 
 // ## The terms of the claims

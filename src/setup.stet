@@ -1,7 +1,7 @@
 // Decides which tools to swap for a job.
 part proofs/setup
 
-import ./shop { Positions, Tool }
+import ./shop { Needs, Positions, Tool }
 
 pub data Setup { unload: List<Tool>, load: List<Tool> }
 
@@ -32,13 +32,13 @@ pub fn count_changes(mounted: Set<Tool>, needed: Set<Tool>, shared_tools: Set<To
 
 // A shared tool that the job doesn't need comes out, or it would be shut inside a running lathe.
 // Any other comes out only if its position is needed, and those that stay are the ones that will be
-// wanted soonest. `upcoming` has the tools of the jobs that are likely to follow, in order.
+// wanted soonest. `upcoming` has the needs of the jobs that are likely to follow, in order.
 pub fn plan(
   positions: Positions,
   mounted: Set<Tool>,
   needed: Set<Tool>,
   shared_tools: Set<Tool>,
-  upcoming: [Set<Tool>],
+  upcoming: [Frozen<Needs>],
 ) -> Setup {
   require needed.size <= positions, mounted.size <= positions
 
@@ -93,9 +93,11 @@ fn sorted_difference(tools: Set<Tool>, others: Set<Tool>) -> List<Tool> {
   tools.difference(others).keys().sorted()
 }
 
-fn soonest_first(tools: [Tool], upcoming: [Set<Tool>]) -> List<Tool> {
+fn soonest_first(tools: [Tool], upcoming: [Frozen<Needs>]) -> List<Tool> {
   claim is_permutation(result, tools)
 
-  waits = tools.map(tool => (upcoming.find_where(job => job.has(tool)) else upcoming.size, tool))
+  waits = tools.map(
+    tool => (upcoming.find_where(needs => needs.tools.has(tool)) else upcoming.size, tool)
+  )
   waits.sorted().map(((_, tool)) => tool)
 }

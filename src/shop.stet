@@ -36,8 +36,8 @@ pub fn Lathe.fits(self, needs: Needs) -> Bool {
 pub type Status = queued | assigned(LatheName) | done(LatheName)
 
 pub data Job {
-  needs: Needs,
-  arrival: Int,  // An older job has a lower number.
+  needs: Frozen<Needs>,  // Copies of a job share this, so a copy of the whole queue is small.
+  arrival: Int,          // An older job has a lower number.
   skip_limit: Size,
   skips: Size = 0,  // How often it has been passed over for a younger job.
   status: Status = :queued,

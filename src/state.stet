@@ -199,7 +199,7 @@ pub fn State.add_job(edit self, name: JobName, needs: Needs, skip_limit: Size) {
   if not @lathes.all().any(row => row.value().fits(needs)) { fail Rejection.no_lathe_fits }
   if @jobs.all_by(it => it.queue).count() >= max_queued_jobs { fail Rejection.full }
   @arrivals += 1
-  @jobs.insert(name, Job { needs, arrival: @arrivals, skip_limit })
+  @jobs.insert(name, Job { needs: Frozen.of(needs), arrival: @arrivals, skip_limit })
 }
 
 pub fn State.cancel_job(edit self, name: JobName) {

@@ -40,9 +40,10 @@ test "a second lathe can't be given a shared tool" {
 test "a job's needs, place and limit can't be changed" {
   rule = "a job keeps its needs, its place and its limit"
   name: JobName = each("J1", "J2")
-  expect rule_broken_by(name, job => { job.needs.diameter = 8 }) == rule
-  expect rule_broken_by(name, job => { job.needs.material = "BRASS" }) == rule
-  expect rule_broken_by(name, job => { job.needs.tools = Set() }) == rule
+  expect rule_broken_by(name, job => job.needs.edit_value(needs => { needs.diameter = 8 })) == rule
+  expect rule_broken_by(name, job => job.needs.edit_value(needs => { needs.material = "BRASS" }))
+    == rule
+  expect rule_broken_by(name, job => job.needs.edit_value(needs => { needs.tools = Set() })) == rule
   expect rule_broken_by(name, job => { job.arrival = 7 }) == rule
   expect rule_broken_by(name, job => { job.skip_limit = 4 }) == rule
 }
@@ -59,7 +60,7 @@ test "a skip can't be taken back, counted twice or given to a job that's running
 fn rule_broken_by_adding(arrival: Int, arrivals: Int, skips: Size = 0) -> Text? {
   broken_rule(state => {
     needs = Needs { diameter: 9, material: "STEEL", tools: Set() }
-    state.jobs.put("NEW", Job { needs, arrival, skip_limit: 3, skips })
+    state.jobs.put("NEW", Job { needs: Frozen.of(needs), arrival, skip_limit: 3, skips })
     state.arrivals = arrivals
   })
 }
