@@ -41,6 +41,11 @@ pub fn run(edit state: State, caller: Caller, command: Command) -> Text {
     }
   }
 
+  // The shop's past doesn't pile up in memory. No command leaves a job there once it has ended.
+  claim every name: JobName {
+    if state.has_ended_in_memory(name) { (old state).has_ended_in_memory(name) }
+  }
+
   // The reply to NEXT describes the work that was found for the caller's own lathe and report.
   claim if succeeds and command is :next(reported) {
     any State.next_work(_, asker, tools) returned found {

@@ -7,6 +7,10 @@ pub spec fn State.is_queued(self, name: JobName) -> Bool {
   @jobs.row(name)?.status is some(:queued)
 }
 
+pub spec fn State.has_ended_in_memory(self, name: JobName) -> Bool {
+  @jobs.row(name) is some(job) and not (job.status is :queued | :assigned(_))
+}
+
 spec fn State.is_on(self, name: JobName, lathe: LatheName) -> Bool {
   @jobs.row(name)?.status is some(:assigned(owner)) and owner == lathe
 }
