@@ -12,6 +12,7 @@ SPEC.md leaves these open. Each has the answer that the program gives today.
   A job that can't be made has to be canceled by a planner.
 - **Can a tool take several positions, or a shared tool have several copies?** No. Each tool takes
   one position. The shop has one of each shared tool, and enough of every other.
+- **How long should a done job be kept?** Forever, on disk, so its name can never be used again.
 
 ## Rules that must always hold
 1. My lathe is never given a job that it can't run, or a setup with more tools than it has positions.
@@ -30,7 +31,7 @@ SPEC.md leaves these open. Each has the answer that the program gives today.
 - A job that's handed back has its old place in the queue, and keeps its skips.
 - A planner may confirm or hand back any lathe's job, in case its terminal is down. That frees the
   job's shared tools, so the lathe has to have stopped.
-- A done job is kept, and its name can't be used again. A canceled job's name can.
+- A canceled job's name can be used again.
 - A job that no lathe fits is refused. If its last lathe is later retired or changed, it stays
   queued, but gets no skips and reserves no tools.
 - A lathe can't be changed so that its current job no longer fits.

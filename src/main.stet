@@ -8,6 +8,7 @@ import system
 import tasks
 import server/listener
 import server/saved_state
+import server/saved_state_disk
 import ./access { Tokens }
 import ./state { database }
 import ./talk
@@ -22,7 +23,7 @@ fn main() {
   options = cli.read<Options>("lathe-queue")
   tokens = Tokens.from_env()
   folder: Path = options.data?.path() else "data"
-  with saved_state.Store = database.open_in(folder) {
+  with saved_state.Store = saved_state_disk.open_in(database, folder) {
     database.upkeep().run(() => serve(options.listen, tokens))
   }
 }

@@ -167,6 +167,23 @@ test "whatever fails, a job that was given out stays assigned, and a retry count
   })
 }
 
+test "whatever fails, a confirmed job is either still assigned or done for good" {
+  with_server(() => {
+    open_shop(["J 9 STEEL A"])
+    expect send("L1", "NEXT A") == "OK 1\nRUN J 9 STEEL 0/3"
+    reply = simulate(() => send("L1", "DONE J"))
+
+    power_loss()
+    start([])
+    sign_in_planner("after")
+    status = send("after", "JOB J").trim_prefix("OK 1\nJ 9 STEEL 0/3 A ")
+    expect status is "ASSIGNED L1" | "DONE L1"
+    if reply == "OK 0" { expect status == "DONE L1" }
+    if reply == "ERR not_saved" { expect status == "ASSIGNED L1" }
+    expect send("after", "ADD J 9 STEEL A") == "ERR job_exists"
+  })
+}
+
 test "no job is given out while the disk is full" {
   with_server(() => {
     open_shop(["J 9 STEEL A"])

@@ -2,7 +2,7 @@
 pub type Rejection =
   | sign_in_first
   | bad_token
-  | try_later    // There have been too many wrong tokens, or there are too many connections.
+  | try_later    // There are too many wrong tokens or connections, or the disk can't be read.
   | not_allowed  // The command is for the other kind of caller.
   | unknown_command
   | bad_arguments  // There are too many or too few.

@@ -17,6 +17,8 @@ const max_shared_tools = 1_000
 // is. This is only a hint, and doesn't decide who may use the tool.
 pub data SharedTool { last_seen_on: LatheName? = none }
 
+type DoneJob = Job where it.status is :done(_)
+
 pub data JobIndexes { queue: store.Index<Int>, lathe: store.Index<LatheName> }
 
 pub JobIndexes is store.Indexes<JobName, Job> {
@@ -34,6 +36,9 @@ pub type State {
   jobs: store.Table<JobName, Job, store.InMemory, JobIndexes> = store.Table(),
   pub readonly shared_tools: store.Table<Tool, SharedTool> = store.Table(),
   arrivals: Int = 0,
+
+  // A job moves here from `jobs` when it's done. These are kept forever, so they're on disk.
+  done_jobs: store.Table<JobName, DoneJob, store.OnDisk> = store.Table(),
 }
 
 pub State is store.Tables
@@ -45,17 +50,23 @@ pub fn State.new() -> State { State {} }
 pub State is saved_state.Stored {
   // This runs after every change, and nothing is saved if a rule is broken.
   fn rules(before: State, after: State, edit tx: saved_state.Tx) {
-    in_order =
-      after.jobs.all_changes(before.jobs, (_, was, now) => may_follow(was?.status, now?.status))
+    in_order = after.all_job_changes(before, (was, now) => may_follow(was?.status, now?.status))
     kept_in_order =
       tx.keeps_rule("a job stays with its lathe until it's confirmed or handed back", in_order)
     proved require kept_in_order
 
-    same_terms = after.jobs.all_changes(before.jobs, (_, was, now) => has_same_terms(was, now))
+    filed_once = after.done_jobs.all_changes(
+      before.done_jobs,
+      (name, was, _) => was is none and before.jobs.has(name) and not after.jobs.has(name),
+    )
+    kept_filed_once = tx.keeps_rule("a job is filed once it's done, and stays filed", filed_once)
+    proved require kept_filed_once
+
+    same_terms = after.all_job_changes(before, (was, now) => has_same_terms(was, now))
     kept_same_terms = tx.keeps_rule("a job keeps its needs, its place and its limit", same_terms)
     proved require kept_same_terms
 
-    skips_add_up = after.jobs.all_changes(before.jobs, (_, was, now) => skips_may_follow(was, now))
+    skips_add_up = after.all_job_changes(before, (was, now) => skips_may_follow(was, now))
     kept_skips =
       tx.keeps_rule("a job gains one skip at a time, and only while queued", skips_add_up)
     proved require kept_skips
@@ -83,6 +94,14 @@ pub State is saved_state.Stored {
       proved require if before.assignments_fit() { jobs_fit }
     }
   }
+}
+
+// Tests each job that has changed, and follows one that moves from `jobs` to `done_jobs`.
+inline fn State.all_job_changes(self, before: State, rule: fn(Job?, Job?) -> Bool) -> Bool {
+  @jobs.all_changes(
+    before.jobs,
+    (name, was, now) => rule(was else before.done_jobs.get(name), now else @done_jobs.get(name)),
+  )
 }
 
 fn may_follow(was: Status?, now: Status?) -> Bool {
@@ -185,7 +204,9 @@ fn State.find_elsewhere(self, tools: [Tool], here: LatheName) -> Map<Tool, Lathe
 
 // ## The queue
 
-pub fn State.job(self, name: JobName) -> Job { @jobs.get(name) else fail Rejection.no_such_job }
+pub fn State.job(self, name: JobName) -> Job {
+  (@jobs.get(name) else @done_jobs.get(name)) else fail Rejection.no_such_job
+}
 
 // Returns the queued jobs, oldest first.
 pub fn State.queue(self) -> List<(JobName, Job)> {
@@ -195,7 +216,7 @@ pub fn State.queue(self) -> List<(JobName, Job)> {
 }
 
 pub fn State.add_job(edit self, name: JobName, needs: Needs, skip_limit: Size) {
-  if @jobs.has(name) { fail Rejection.job_exists }
+  if @jobs.has(name) or @done_jobs.has(name) { fail Rejection.job_exists }
   if not @lathes.all().any(row => row.value().fits(needs)) { fail Rejection.no_lathe_fits }
   if @jobs.all_by(it => it.queue).count() >= max_queued_jobs { fail Rejection.full }
   @arrivals += 1
@@ -204,6 +225,7 @@ pub fn State.add_job(edit self, name: JobName, needs: Needs, skip_limit: Size) {
 
 pub fn State.cancel_job(edit self, name: JobName) {
   if @job(name).status is not :queued { fail Rejection.not_queued }
+  if @done_jobs.has(name) { panic("a queued job isn't also filed as done") }
   @jobs.remove(name)
 }
 
@@ -376,7 +398,8 @@ pub fn State.confirm(edit self, name: JobName, by: LatheName?) {
   job = @job(name)
   match job.status {
     :assigned(lathe) if acts_for(by, lathe) => {
-      @jobs.put(name, Job { ..job, status: :done(lathe) })
+      @jobs.remove(name)
+      @done_jobs.insert(name, Job { ..job, status: :done(lathe) })
       @record_sighting(lathe, job.needs.tools)
     }
     :done(lathe) if acts_for(by, lathe) => {}

@@ -1,8 +1,8 @@
 // These tests break each rule in `State.rules` on purpose, which the commands never do.
-import ./sample_shop { ask, shop_with }
+import ./sample_shop { ask, plan, shop_with }
 
-// Returns the rule that this edit breaks, if any. Before it, J1 is on L1, and J2 is queued with one
-// skip. Both need the shared tool X.
+// Returns the rule that this edit breaks, if any. Before it, J0 is done, J1 is on L1, and J2 is
+// queued with one skip. J1 and J2 need the shared tool X.
 fn broken_rule(make_edit: fn(edit State)) -> Text? {
   var before = shop_with([
     "LATHE L1 2 20 STEEL",
@@ -10,7 +10,11 @@ fn broken_rule(make_edit: fn(edit State)) -> Text? {
     "SHARE X",
     "ADD J2 9 STEEL X,A",
     "ADD J1 9 STEEL X",
+    "LATHE L0 2 20 BRASS",
+    "ADD J0 9 BRASS A",
   ])
+  expect ask(edit before, "L0", "NEXT A") == "OK 1\nRUN J0 9 BRASS 0/3"
+  expect ask(edit before, "L0", "DONE J0") == "OK 0"
   expect ask(edit before, "L1", "NEXT X") == "OK 1\nRUN J1 9 STEEL 0/3"
 
   var after = copy before, tx = saved_state.fake_tx("", Moment.epoch())
@@ -30,6 +34,48 @@ test "an assigned job can't be dropped, moved or finished by another lathe" {
   expect rule_broken_by("J1", job => { job.status = :done("L2") }) == rule
   expect rule_broken_by("J1", job => { job.status = :assigned("L2") }) == rule
   expect broken_rule(state => { state.jobs.remove("J1") }) == rule
+}
+
+// Returns the rule that's broken by moving J1 to the done jobs, after this edit.
+fn rule_broken_by_filing(make_edit: fn(edit Job)) -> Text? {
+  broken_rule(state => {
+    var job = state.jobs.get("J1") else panic("it's assigned")
+    job.status = :done("L1")
+    make_edit(edit job)
+    state.jobs.remove("J1")
+    state.done_jobs.put("J1", job)
+  })
+}
+
+test "a job is filed just as it was, and only when its lathe is done with it" {
+  expect rule_broken_by_filing(_ => {}) == none
+  expect rule_broken_by_filing(job => { job.status = :done("L2") })
+    == "a job stays with its lathe until it's confirmed or handed back"
+  expect rule_broken_by_filing(job => { job.skip_limit = 4 })
+    == "a job keeps its needs, its place and its limit"
+  expect rule_broken_by_filing(job => { job.skips = 1 })
+    == "a job gains one skip at a time, and only while queued"
+}
+
+test "a done job can't be forgotten, made up or queued again" {
+  rule = "a job is filed once it's done, and stays filed"
+  expect broken_rule(state => { state.done_jobs.remove("J0") }) == rule
+  name: JobName = each("J1", "NEW")
+  expect broken_rule(state => { state.done_jobs.put(name, done_job(state)) }) == rule
+  expect broken_rule(state => {
+    state.jobs.put("J0", Job { ..done_job(state), status: :queued })
+  }) == "a job stays with its lathe until it's confirmed or handed back"
+}
+
+fn done_job(state: State) -> DoneJob { state.done_jobs.get("J0") else panic("it's done") }
+
+test "a done job that an older release left in memory is still done" {
+  var shop = shop_with(["LATHE L1 2 20 STEEL", "ADD J 9 STEEL A"])
+  expect shop.jobs.update("J", job => { job.status = :done("L1") })
+  expect ask(edit shop, "L1", "DONE J") == "OK 0"
+  expect ask(edit shop, "L1", "NEXT A") == "OK 0"
+  expect plan(edit shop, "ADD J 9 STEEL A") == "ERR job_exists"
+  expect plan(edit shop, "JOB J") == "OK 1\nJ 9 STEEL 0/3 A DONE L1"
 }
 
 test "a second lathe can't be given a shared tool" {
@@ -67,11 +113,11 @@ fn rule_broken_by_adding(arrival: Int, arrivals: Int, skips: Size = 0) -> Text? 
 
 test "a new job can't jump the queue, or let a later one do so" {
   rule = "a new job joins the back of the queue"
-  expect rule_broken_by_adding(arrival: 3, arrivals: 3) == none
-  expect rule_broken_by_adding(arrival: 0, arrivals: 3) == rule
-  expect rule_broken_by_adding(arrival: 3, arrivals: 2) == rule
+  expect rule_broken_by_adding(arrival: 4, arrivals: 4) == none
+  expect rule_broken_by_adding(arrival: 0, arrivals: 4) == rule
+  expect rule_broken_by_adding(arrival: 4, arrivals: 3) == rule
   expect broken_rule(state => { state.arrivals = 0 }) == rule
-  expect rule_broken_by_adding(arrival: 3, arrivals: 3, skips: 3)
+  expect rule_broken_by_adding(arrival: 4, arrivals: 4, skips: 3)
     == "a job gains one skip at a time, and only while queued"
 }
 

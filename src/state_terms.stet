@@ -1,7 +1,9 @@
 // The terms that the claims about the saved data are written in. Nothing here runs.
 part of state
 
-pub spec fn State.saved_job(self, name: JobName) -> Job? { @jobs.row(name) }
+pub spec fn State.saved_job(self, name: JobName) -> Job? {
+  @jobs.row(name) else @done_jobs.row(name)
+}
 
 pub spec fn State.is_queued(self, name: JobName) -> Bool {
   @jobs.row(name)?.status is some(:queued)

@@ -3,6 +3,7 @@ import error
 import net
 import server/listener
 import server/rules
+import server/store
 import ./access { Caller, Tokens }
 import ./commands
 import ./protocol
@@ -50,7 +51,13 @@ fn read_request(edit connection: listener.Connection) -> List<u8> {
 
 fn respond(caller: Caller, line: [u8]) -> Text {
   match protocol.parse(line) {
-    :query(query) => commands.answer(database.state(), query)
+    :query(query) => store.read_state(
+      database.state(),
+      state => commands.answer(state, query),
+    ) catch error.Error(failure) {
+      Log.line("can't read a job: {failure}")
+      fail Rejection.try_later
+    }
     :command(command) =>
       database.change(rules.no_caller(), (state, _) => commands.run(edit state, caller, command))
   }

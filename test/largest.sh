@@ -3,6 +3,7 @@
 # checks that the shop survives a kill, and that SIGTERM stops the server.
 source "$(dirname "$0")/support/server.sh"
 
+export STET_MEMORY=256M  # as README.md says to allow
 start_server
 materials=$(names M 1 100)
 for lathe in $(names L 1 200 | tr , ' '); do planner "LATHE $lathe 100 20 $materials" 'OK 0'; done
