@@ -193,3 +193,12 @@ test "no job is given out while the disk is full" {
     expect send("L2", "NEXT A") == "OK 1\nRUN J 9 STEEL 0/3"
   })
 }
+
+test "a saved change's reply doesn't wait for the requests that were sent after it" {
+  with_server(() => {
+    open_shop([])
+    set_disk_fault(:slow(1s))
+    batch = List.filled_by(10, i => "ADD J{i} 9 STEEL A").join("\n")
+    expect write_bytes("ann", "{batch}\n", 5s).bytes() == "OK 0\n"
+  })
+}
