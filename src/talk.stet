@@ -41,6 +41,7 @@ pub fn handle_connection(edit connection: listener.Connection, tokens: Tokens) {
     }
 
     connection.send("{reply}\n")
+    connection.flush()  // or it would be held back while the client's next request is saved
   }
 }
 
