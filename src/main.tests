@@ -202,3 +202,30 @@ test "a saved change's reply doesn't wait for the requests that were sent after 
     expect write_bytes("ann", "{batch}\n", 5s).bytes() == "OK 0\n"
   })
 }
+
+// A client that gets no reply may connect again and repeat itself while its first try is waiting
+// for the disk. The second try changes nothing, but it mustn't report a change that is then lost.
+test "a repeat isn't answered from a change that's still being saved" {
+  (sign_in, request, status) = each(
+    ("PLANNER Secret-of-planner-ann", "ADD NEW 9 STEEL A", "NEW 9 STEEL 0/3 A QUEUED"),
+    ("TERMINAL Secret-of-lathe-L2", "NEXT B", "WAITING 9 STEEL 0/3 B ASSIGNED L2"),
+    ("TERMINAL Secret-of-lathe-L1", "DONE HELD", "HELD 9 STEEL 0/3 A DONE L1"),
+  )
+  with_server(() => {
+    open_shop(["HELD 9 STEEL A", "WAITING 9 STEEL B"])
+    expect send("L1", "NEXT A") == "OK 1\nRUN HELD 9 STEEL 0/3"
+    for connection in ["first", "second"] { expect send(connection, sign_in) == "OK 0" }
+
+    set_disk_fault(:slow(3s))
+    for connection in ["first", "second"] {
+      expect write_bytes(connection, "{request}\n", 1s).bytes() == ""
+    }
+
+    expect write_bytes("second", "", 10s).bytes() != ""
+    power_loss()
+    set_disk_fault(:ok)
+    start([])
+    sign_in_planner("after")
+    expect send("after", "JOB {status.cut(' ').0}") == "OK 1\n{status}"
+  })
+}
