@@ -3,7 +3,7 @@ import ./access { Caller }
 import ./protocol { Command, Query }
 import ./rejection { Rejection }
 import ./replies
-import ./shop { JobName, LatheName, Status }
+import ./shop { JobName, LatheName, Status, Tool }
 import ./state { State }
 
 pub fn run(edit state: State, caller: Caller, command: Command) -> Text {
@@ -44,6 +44,27 @@ pub fn run(edit state: State, caller: Caller, command: Command) -> Text {
   // The shop's past doesn't pile up in memory. No command leaves a job there once it has ended.
   claim every name: JobName {
     if state.has_ended_in_memory(name) { (old state).has_ended_in_memory(name) }
+  }
+
+  // The lathes and the shared tools are just what planners have said, since a setup that's safe for
+  // any others could still be wrong for the real shop.
+  claim every name: LatheName {
+    now = state.lathes.row(name)
+    if succeeds and command is :set_lathe(named, lathe) and named == name {
+      caller is :planner and identical(now, some(lathe))
+    } else if succeeds and command == :retire(name) {
+      caller is :planner and now is none
+    } else {
+      identical(now, (old state).lathes.row(name))
+    }
+  }
+
+  claim every tool: Tool {
+    if succeeds and command is :share(named) | :unshare(named) and named == tool {
+      caller is :planner and state.is_shared(tool) == (command is :share(_))
+    } else {
+      state.is_shared(tool) == (old state).is_shared(tool)
+    }
   }
 
   // The reply to NEXT describes the work that was found for the caller's own lathe and report.

@@ -22,6 +22,14 @@ test "a job that no one lathe fits is refused" {
   expect plan(edit shop, "ADD J {needs}") == "ERR no_lathe_fits"
 }
 
+test "a terminal can't run any of a planner's commands" {
+  var shop = shop_with(["LATHE L1 2 20 STEEL", "SHARE X", "ADD J 9 STEEL A"])
+  line =
+    each("LATHE L1 3 20 STEEL", "RETIRE L1", "SHARE A", "UNSHARE X", "ADD K 9 STEEL A", "CANCEL J")
+  expect ask(edit shop, "L1", line) == "ERR not_allowed"
+  expect plan(edit shop, line) == "OK 0"
+}
+
 // ## Assignments
 
 // Asks for work, and returns the job's name, or "" if there's none.

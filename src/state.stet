@@ -163,6 +163,9 @@ pub fn State.retire_lathe(edit self, name: LatheName) {
 pub fn State.share_tool(edit self, tool: Tool) {
   claim if (old self).shares_safely() { @shares_safely() }
   claim identical(self, State { ..old self, shared_tools: @shared_tools })
+  claim every other: Tool {
+    @is_shared(other) == ((old self).is_shared(other) or (succeeds and other == tool))
+  }
 
   if @shared_tools.has(tool) { return }
   if @shared_tools.size() >= max_shared_tools { fail Rejection.full }
@@ -328,11 +331,12 @@ pub fn State.next_work(edit self, lathe_name: LatheName, mounted: Set<Tool>) -> 
       and work.setup.change_count() == before.changes_for(work.job, mounted)
   }
 
-  // The proofs of `State.rules` rest on these.
+  // The proofs of `State.rules` and `commands.run` rest on these.
   claim if before.shares_safely() { @shares_safely() }
   claim if before.assignments_fit() { @assignments_fit() }
   claim identical(@lathes, old @lathes) and @arrivals == old @arrivals
   claim @only_dispatches_since(before, lathe_name)
+  claim every tool: Tool { @is_shared(tool) == before.is_shared(tool) }
 
   lathe = @lathes.get(lathe_name) else fail Rejection.no_such_lathe
   if mounted.size > lathe.positions { fail Rejection.too_many_tools }

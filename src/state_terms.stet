@@ -27,7 +27,7 @@ spec fn State.can_be_made(self, job: Job) -> Bool {
   }
 }
 
-spec fn State.is_shared(self, tool: Tool) -> Bool { @shared_tools.row(tool) is not none }
+pub spec fn State.is_shared(self, tool: Tool) -> Bool { @shared_tools.row(tool) is not none }
 
 spec fn State.is_in_use(self, tool: Tool) -> Bool {
   any name: JobName { @holds(name, tool) }
