@@ -77,6 +77,16 @@ pub fn run(edit state: State, caller: Caller, command: Command) -> Text {
     }
   }
 
+  // An operator is never told to run a job that isn't saved as their lathe's, or that there's no
+  // work while one is.
+  claim if succeeds and caller is :terminal(lathe) and command is :next(_) {
+    any State.next_work(_, _, _) returned found {
+      if found is some(work) { state.is_on(work.name, lathe) } else { state.is_idle(lathe) }
+    }
+  }
+
+  claim if (old state).has_one_job_per_lathe() { state.has_one_job_per_lathe() }
+
   claim State.next_work.calls.size <= 1
   claim if caller is :terminal(_) and command is :next(_) { succeeds or State.next_work failed _ }
 

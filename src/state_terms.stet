@@ -13,11 +13,11 @@ pub spec fn State.has_ended_in_memory(self, name: JobName) -> Bool {
   @jobs.row(name) is some(job) and not (job.status is :queued | :assigned(_))
 }
 
-spec fn State.is_on(self, name: JobName, lathe: LatheName) -> Bool {
+pub spec fn State.is_on(self, name: JobName, lathe: LatheName) -> Bool {
   @jobs.row(name)?.status is some(:assigned(owner)) and owner == lathe
 }
 
-spec fn State.is_idle(self, lathe: LatheName) -> Bool {
+pub spec fn State.is_idle(self, lathe: LatheName) -> Bool {
   every name: JobName { not @is_on(name, lathe) }
 }
 
@@ -124,8 +124,18 @@ spec fn State.assignments_fit(self) -> Bool {
   }
 }
 
+pub spec fn State.has_one_job_per_lathe(self) -> Bool {
+  every lathe: LatheName {
+    every first: JobName {
+      every second: JobName {
+        if @is_on(first, lathe) and @is_on(second, lathe) { first == second }
+      }
+    }
+  }
+}
+
 pub proof fn new_shop_is_safe() {
-  claim State {}.shares_safely() and State {}.assignments_fit()
+  claim State {}.shares_safely() and State {}.assignments_fit() and State {}.has_one_job_per_lathe()
 }
 
 // The job is as it was, but for one more skip if it was passed over.
