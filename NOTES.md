@@ -8,8 +8,20 @@ SPEC.md leaves these open. Each has the answer that the program gives today.
 - **Is a lathe "capable" of a job whose shared tool is in use?** No. So that such a job can't wait
   forever, losing a shared tool to a younger job counts as a skip, and at the limit its shared tools
   are reserved for it. That can leave a lathe idle until the job starts or is canceled.
+- **Should a reservation hold while the job's only lathe is switched off?** It does, until that
+  lathe is retired. Meanwhile a younger job that's at its own limit waits for a tool that nobody is
+  using, and others go ahead of it. Letting it have the tool would pass over the older job instead.
 - **Should a lathe be offered a job that it has just handed back?** It is, since it's still capable.
-  A job that can't be made has to be canceled by a planner.
+  A job that can't be made has to be canceled by a planner. Until then, one that's at its limit is
+  all that the lathe is offered.
+- **Should `DONE` and `RETURN` say which assignment they mean?** They only name the job. So a
+  planner's repeated `RETURN` can take it from a second lathe that has started it, and free shared
+  tools that are in use. A number for each assignment would stop that, but changes the protocol.
+- **Should `SHARE` wait while the tool is mounted, but not needed, on a running lathe?** It doesn't,
+  since reports aren't kept. Another lathe can be told to load the tool, with no `FROM`, and the
+  first is only told to unload it with its next setup.
+- **Should the look ahead count a job that's waiting for a shared tool?** It does, since the tool
+  may be free by the next setup. If it isn't, that can cost a change.
 - **Can a tool take several positions, or a shared tool have several copies?** No. Each tool takes
   one position. The shop has one of each shared tool, and enough of every other.
 - **How long should a done job be kept?** Forever, on disk, so its name can never be used again.
@@ -24,6 +36,7 @@ SPEC.md leaves these open. Each has the answer that the program gives today.
 6. A job stays with one lathe until it's confirmed or handed back, and is never lost, even if a
    connection drops or the server crashes. Only a planner can cancel it, and only while it's queued.
 7. My job keeps the needs, the place in the queue and the skip limit that it was added with.
+8. Only a planner can change a lathe, or say which tools are shared.
 
 ## Other rules
 - A lathe has one job at a time. If it asks again, it gets the same job, with swaps worked out from
@@ -34,8 +47,10 @@ SPEC.md leaves these open. Each has the answer that the program gives today.
 - A canceled job's name can be used again.
 - A job that no lathe fits is refused. If its last lathe is later retired or changed, it stays
   queued, but gets no skips and reserves no tools.
-- A lathe can't be changed so that its current job no longer fits.
-- A tool can't be made shared while two assigned jobs need it. A lathe that only has it mounted is
-  told to unload it with its next setup.
+- A lathe can't be changed so that its current job no longer fits. If it loses positions, the swaps
+  that it was already given may not fit, so its terminal has to ask again.
+- A tool can't be made shared while two assigned jobs need it.
 - A shared tool that's mounted on an idle lathe is free for any lathe.
+- `FROM` goes by the last `NEXT` or `DONE`. So it can name a retired lathe, or miss a move that was
+  made for a job that was then handed back.
 - A list can't name a tool twice, so a spare copy in a turret needs a name of its own.

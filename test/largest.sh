@@ -39,7 +39,13 @@ planner QUEUE 'OK 4998'
 [ "$(grep -c ' 1/1$' lines)" = 4998 ]
 planner LATHES 'OK 200'
 planner TOOLS 'OK 1000'
+
+# A full queue still takes a job back.
+for job in LAST1 LAST2; do planner "ADD $job $bar A" 'OK 0'; done
+planner "ADD EXTRA $bar A" 'ERR full'
 planner "RETURN $(names J 1)" 'OK 0'
+planner QUEUE 'OK 5001'
+
 planner "CANCEL $(names J 1)" 'OK 0'
 planner "UNSHARE $(names T 1)" 'OK 0'
 planner "RETIRE $(names L 200)" 'OK 0'

@@ -1,6 +1,6 @@
 #!/bin/bash
-# Finishes more jobs than would fit in the server's memory, one at a time. Then checks that the first
-# is still known after a kill.
+# Finishes more jobs than would fit in the server's memory, one at a time. Then checks that the
+# first is still known after a kill.
 source "$(dirname "$0")/support/server.sh"
 
 export STET_MEMORY=32M

@@ -1,5 +1,5 @@
-# Starts the built server and talks to it, for the scripts in test/. The test runner sets PROGRAM and
-# PORT.
+# Starts the built server and talks to it, for the scripts in test/. The test runner sets PROGRAM
+# and PORT.
 set -e
 trap 'kill "$pid" 2> /dev/null || true' EXIT
 
