@@ -1,4 +1,5 @@
 // Tests that a planner's DONE or RETURN ends the assignment that was meant, and no other.
+import random
 import ./sample_shop { ask, plan, shop_with }
 import ./shop { LatheName }
 import ./state { State }
@@ -41,4 +42,46 @@ test "a planner's late request leaves a job with the lathe that has since taken 
   expect plan(edit shop, late) == "ERR not_assigned"
   expect ask(edit shop, "L3", "NEXT -") == "OK 0"
   expect ask(edit shop, "L2", "DONE A") == "OK 0"
+}
+
+// ## Any delay, and any number of repeats
+
+// A lathe's time with a job, known by the step at which it began.
+data Spell { job: Text, began: Int }
+
+// A line that a planner wrote during a spell, to end it.
+data Letter { line: Text, spell: Spell }
+
+const lathes: List<LatheName> = ["L1", "L2", "L3"]
+
+test "a planner's request ends the assignment that it was written for, and no other" (seed: u64) {
+  var shop = shop_with(["SHARE X"]), rng = random.new(seed)
+  for lathe in lathes { expect plan(edit shop, "LATHE {lathe} 4 32 STEEL") == "OK 0" }
+
+  var spells = Map<LatheName, Spell>(), letters = List<Letter>()
+  for step in 0..300 {
+    lathe = lathes[rng.below(lathes.size)]
+    job = "J{step / 50 + rng.below(3)}"  // Names are used again, but done jobs don't use them up.
+    ending = if rng.below(6) == 0 { "DONE" } else { "RETURN" }
+    match rng.below(10) {
+      0 => _ = plan(edit shop, "ADD {job} 9 STEEL {if rng.below(2) == 0 { "X" } else { "T" }}")
+      1 => _ = plan(edit shop, "CANCEL {job}")
+      2..=3 => if ask(edit shop, lathe, "NEXT -").words().get(3) is some(given) {
+        _ = spells.get_or_insert(lathe, Spell { job: given, began: step })
+      }
+      4 => if spells.swap_remove(lathe) is some(spell) {
+        expect ask(edit shop, lathe, "{ending} {spell.job}") == "OK 0"
+      }
+      5..=6 => if spells.get(lathe) is some(spell) {
+        letters.push(Letter { line: line_to_end(edit shop, ending, spell.job), spell })
+      }
+      else => if rng.choice(letters) is some(letter) {
+        _ = plan(edit shop, letter.line)
+        spells.retain((_, spell) => spell != letter.spell)
+      }
+    }
+
+    expected = lathes.map(name => "{name} 4 32 STEEL {spells.get(name)?.job else "-"}")
+    expect plan(edit shop, "LATHES") == "OK 3\n{expected.join("\n")}"
+  }
 }
