@@ -14,9 +14,6 @@ SPEC.md leaves these open. Each has the answer that the program gives today.
 - **Should a lathe be offered a job that it has just handed back?** It is, since it's still capable.
   A job that can't be made has to be canceled by a planner. Until then, one that's at its limit is
   all that the lathe is offered.
-- **Should `DONE` and `RETURN` say which assignment they mean?** They only name the job. So a
-  planner's repeated `RETURN` can take it from a second lathe that has started it, and free shared
-  tools that are in use. A number for each assignment would stop that, but changes the protocol.
 - **Should `SHARE` wait while the tool is mounted, but not needed, on a running lathe?** It doesn't,
   since reports aren't kept. Another lathe can be told to load the tool, with no `FROM`, and the
   first is only told to unload it with its next setup.
@@ -37,13 +34,20 @@ SPEC.md leaves these open. Each has the answer that the program gives today.
    connection drops or the server crashes. Only a planner can cancel it, and only while it's queued.
 7. My job keeps the needs, the place in the queue and the skip limit that it was added with.
 8. Only a planner can change a lathe, or say which tools are shared.
+9. However late or often a planner's `DONE` or `RETURN` arrives, it ends no assignment but the one
+   that it names.
+10. A planner can always confirm or hand back an assigned job, by the number that `JOB` shows.
+11. No assignment's number is given twice, even after a crash, or when a canceled job's name is used
+    again.
 
 ## Other rules
 - A lathe has one job at a time. If it asks again, it gets the same job, with swaps worked out from
-  its new report, and no more skips are counted.
+  its new report. No more skips are counted, and the assignment keeps its number.
 - A job that's handed back has its old place in the queue, and keeps its skips.
 - A planner may confirm or hand back any lathe's job, in case its terminal is down. That frees the
   job's shared tools, so the lathe has to have stopped.
+- `DONE` or `RETURN` gets `ERR bad_arguments` if a planner gives no number, or a terminal gives one,
+  whatever else is wrong with it. The number is read as a skip limit is.
 - A canceled job's name can be used again.
 - A job that no lathe fits is refused. If its last lathe is later retired or changed, it stays
   queued, but gets no skips and reserves no tools.

@@ -53,7 +53,10 @@ pub fn Caller.may_run(self, command: Command) -> Bool {
     :set_lathe(_, _) | :retire(_) | :share(_) | :unshare(_) | :add(_, _, _) | :cancel(_) =>
       self is :planner
     :next(_) => self is :terminal(_)
-    :confirm(_) | :hand_back(_) => true
+    :confirm(_, which) | :hand_back(_, which) => match which {
+      :numbered(_) => self is :planner
+      :on_lathe(lathe) => self == :terminal(lathe)
+    }
   }
 }
 

@@ -3,15 +3,15 @@ import ./access { Caller }
 import ./protocol { Command, Query }
 import ./rejection { Rejection }
 import ./replies
-import ./shop { JobName, LatheName, Status, Tool }
+import ./shop { AssignmentRef, Job, JobName, LatheName, Status, Tool }
 import ./state { State }
 
 pub fn run(edit state: State, caller: Caller, command: Command) -> Text {
   // No command moves a job, unless it's the one for that move and its sender may make it.
   claim every name: JobName {
-    was = (old state).saved_job(name)?.status
+    was = (old state).saved_job(name)
     now = state.saved_job(name)?.status
-    was == now or asks_for_move(caller, command, name, was, now)
+    was?.status == now or asks_for_move(caller, command, name, was, now)
   }
 
   // Only NEXT counts a skip.
@@ -34,9 +34,10 @@ pub fn run(edit state: State, caller: Caller, command: Command) -> Text {
     succeeds and state.saved_job(name) is none
   }
 
-  claim if command is :confirm(name) | :hand_back(name) {
-    if (old state).saved_job(name)?.status is some(:assigned(lathe)) and speaks_for(caller, lathe) {
-      wanted: Status = if command is :confirm(_) { :done(lathe) } else { :queued }
+  claim if command is :confirm(name, which) | :hand_back(name, which) {
+    was = (old state).saved_job(name)
+    if was?.status is some(:assigned(lathe)) and names_assignment(caller, which, was) {
+      wanted: Status = if command is :confirm(_, _) { :done(lathe) } else { :queued }
       succeeds and state.saved_job(name)?.status == wanted
     }
   }
@@ -98,8 +99,8 @@ pub fn run(edit state: State, caller: Caller, command: Command) -> Text {
     :unshare(tool) => state.unshare_tool(tool)
     :add(job, needs, skip_limit) => state.add_job(job, needs, skip_limit)
     :cancel(job) => state.cancel_job(job)
-    :confirm(job) => state.confirm(job, caller.lathe())
-    :hand_back(job) => state.hand_back(job, caller.lathe())
+    :confirm(job, which) => state.confirm(job, which)
+    :hand_back(job, which) => state.hand_back(job, which)
     :next(mounted) => {
       lathe = caller.lathe() else panic("only a terminal may ask for work")
       if state.next_work(lathe, mounted) is some(work) {
@@ -115,23 +116,28 @@ spec fn asks_for_move(
   caller: Caller,
   command: Command,
   name: JobName,
-  was: Status?,
+  was: Job?,
   now: Status?,
 ) -> Bool {
-  match (was, now) {
+  match (was?.status, now) {
     (none, some(:queued)) => caller is :planner and command is :add(job, _, _) and job == name
     (some(:queued), none) => caller is :planner and command == :cancel(name)
     (some(:queued), some(:assigned(lathe))) => caller == :terminal(lathe) and command is :next(_)
-    (some(:assigned(lathe)), some(:queued)) =>
-      speaks_for(caller, lathe) and command == :hand_back(name)
-    (some(:assigned(lathe)), some(:done(_))) =>
-      speaks_for(caller, lathe) and command == :confirm(name)
+    (some(:assigned(_)), some(:queued)) =>
+      command is :hand_back(job, which) and job == name and names_assignment(caller, which, was)
+    (some(:assigned(_)), some(:done(_))) =>
+      command is :confirm(job, which) and job == name and names_assignment(caller, which, was)
     else => false
   }
 }
 
-spec fn speaks_for(caller: Caller, lathe: LatheName) -> Bool {
-  caller is :planner or caller == :terminal(lathe)
+// Whether the caller means the job's present assignment, and may end it.
+spec fn names_assignment(caller: Caller, which: AssignmentRef, job: Job?) -> Bool {
+  some(Job { status: :assigned(lathe), assignment, .. }) = job else return false
+  match caller {
+    :planner => which == :numbered(assignment)
+    :terminal(own) => own == lathe and which == :on_lathe(own)
+  }
 }
 
 pub fn answer(state: State, query: Query) -> Text {

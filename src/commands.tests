@@ -108,7 +108,7 @@ test "a job that's handed back has its old place" {
 test "a planner can stand in for a terminal" {
   var shop = shop_with_j1_on_l1()
   (command, status) = each(("DONE", "DONE L1"), ("RETURN", "QUEUED"))
-  expect plan(edit shop, "{command} J1") == "OK 0"
+  expect plan(edit shop, "{command} J1 1") == "OK 0"
   expect plan(edit shop, "JOB J1") == "OK 1\nJ1 10 STEEL 0/3 A {status}"
 }
 
@@ -296,6 +296,8 @@ test "no request needs room for another copy of the queued jobs' tools" {
     ("L2", "NEXT A"),
     ("L2", "DONE HELD"),
     ("L2", "RETURN HELD"),
+    (none, "DONE HELD 1"),
+    (none, "RETURN HELD 1"),
     (none, "LATHE L3 1 20 STEEL"),
     (none, "RETIRE L1"),
     (none, "SHARE A"),

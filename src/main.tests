@@ -159,7 +159,7 @@ test "whatever fails, a job that was given out stays assigned, and a retry count
 
     close("L1")
     sign_in_terminal("L1")
-    if reply.starts_with("OK") { expect send("L1", "JOB NEW").ends_with("ASSIGNED L1") }
+    if reply.starts_with("OK") { expect send("L1", "JOB NEW").ends_with("ASSIGNED L1 1") }
     if reply == "ERR not_saved" { expect send("L1", "JOB NEW").ends_with("QUEUED") }
 
     expect send("L1", "NEXT A") == "OK 1\nRUN NEW 9 STEEL 0/3"
@@ -177,9 +177,9 @@ test "whatever fails, a confirmed job is either still assigned or done for good"
     start([])
     sign_in_planner("after")
     status = send("after", "JOB J").trim_prefix("OK 1\nJ 9 STEEL 0/3 A ")
-    expect status is "ASSIGNED L1" | "DONE L1"
+    expect status is "ASSIGNED L1 1" | "DONE L1"
     if reply == "OK 0" { expect status == "DONE L1" }
-    if reply == "ERR not_saved" { expect status == "ASSIGNED L1" }
+    if reply == "ERR not_saved" { expect status == "ASSIGNED L1 1" }
     expect send("after", "ADD J 9 STEEL A") == "ERR job_exists"
   })
 }
@@ -208,7 +208,7 @@ test "a saved change's reply doesn't wait for the requests that were sent after 
 test "a repeat isn't answered from a change that's still being saved" {
   (sign_in, request, status) = each(
     ("PLANNER Secret-of-planner-ann", "ADD NEW 9 STEEL A", "NEW 9 STEEL 0/3 A QUEUED"),
-    ("TERMINAL Secret-of-lathe-L2", "NEXT B", "WAITING 9 STEEL 0/3 B ASSIGNED L2"),
+    ("TERMINAL Secret-of-lathe-L2", "NEXT B", "WAITING 9 STEEL 0/3 B ASSIGNED L2 2"),
     ("TERMINAL Secret-of-lathe-L1", "DONE HELD", "HELD 9 STEEL 0/3 A DONE L1"),
   )
   with_server(() => {

@@ -23,6 +23,7 @@ data Model {
   machines: List<Machine> = [],
   orders: List<Order> = [],  // queued or assigned, oldest first
   finished: List<Order> = [],
+  given_out: List<Text> = [],  // the job of each assignment that has been made, in order
   shared_tools: List<Text> = [],
   last_seen: Map<Text, Text> = Map(),  // the lathe that each shared tool was left on
 }
@@ -38,6 +39,10 @@ fn Order.line(self) -> Text { "{@name} {@diameter} {@material} {@skips}/{@limit}
 fn listing(lines: [Text]) -> Text { "OK {lines.size}{lines.map(line => "\n{line}").join("")}" }
 
 fn Model.order_on(self, lathe: Str) -> Order? { @orders.first_where(order => order.lathe == lathe) }
+
+fn Model.number_of(self, job: Str) -> Int {
+  1 + (@given_out.find_last_where(name => name == job) else panic("it has been given out"))
+}
 
 fn Model.queued(self) -> List<Order> { @orders.filter(order => order.lathe is none) }
 
@@ -89,7 +94,8 @@ fn Model.cancel(edit self, job: Str) -> Text {
 }
 
 // `command` is DONE or RETURN, and `terminal` is none for a planner.
-fn Model.end(edit self, terminal: Text?, command: Str, job: Str) -> Text {
+fn Model.end(edit self, terminal: Text?, command: Str, job: Str, number: Int?) -> Text {
+  if (terminal is none) == (number is none) { return "ERR bad_arguments" }
   if @finished.first_where(order => order.name == job) is some(order) {
     is_repeat = command == "DONE" and (terminal is none or terminal == order.lathe)
     return if is_repeat { "OK 0" } else { "ERR not_assigned" }
@@ -98,6 +104,7 @@ fn Model.end(edit self, terminal: Text?, command: Str, job: Str) -> Text {
   at = @orders.find_where(order => order.name == job) else return "ERR no_such_job"
   lathe = @orders[at].lathe else return "ERR not_assigned"
   if terminal is not none and terminal != lathe { return "ERR not_assigned" }
+  if number is some(named) and named != @number_of(job) { return "ERR not_assigned" }
   if command == "DONE" {
     order = @orders.remove(at)
     @see(lathe, order.tools)
@@ -159,6 +166,7 @@ fn Model.assign(edit self, machine: Machine, mounted: [Text]) {
   }
 
   @orders[chosen].lathe = machine.name
+  @given_out.push(@orders[chosen].name)
 }
 
 // Fills the turret with the job's tools, and then with mounted ones as later jobs call for them.
@@ -203,7 +211,7 @@ fn Model.details(self, job: Str) -> Text {
 
   status = match order.lathe {
     none => "QUEUED"
-    some(lathe) => if is_done { "DONE {lathe}" } else { "ASSIGNED {lathe}" }
+    some(lathe) => if is_done { "DONE {lathe}" } else { "ASSIGNED {lathe} {@number_of(job)}" }
   }
 
   "OK 1\n{order.line()} {order.tools.sorted().join(",")} {status}"
@@ -268,6 +276,9 @@ fn Day.some_job(edit self) -> Text {
   @one_of(@model.orders.map(order => order.name))
 }
 
+// This is 0, or the number of a recent assignment or of the next.
+fn Day.some_number(edit self) -> Int { max(@model.given_out.size + 1 - @rng.below(5), 0) }
+
 fn Day.add_order(edit self, name: Text) {
   diameter = 10 + 10 * @rng.below(3)
   material = if @rng.below(4) == 0 { "BRASS" } else { "STEEL" }
@@ -308,8 +319,9 @@ fn follow(machine: Machine, mounted: [Text], instructions: [Str]) -> Set<Text> {
   turret
 }
 
-fn Day.end_work(edit self, terminal: Text?, command: Str, job: Str) {
-  @check(terminal, "{command} {job}", @model.end(terminal, command, job))
+fn Day.end_work(edit self, terminal: Text?, command: Str, job: Str, number: Int? = none) {
+  line = if number is some(named) { "{command} {job} {named}" } else { "{command} {job}" }
+  @check(terminal, line, @model.end(terminal, command, job, number))
   @check(terminal, "JOB {job}", @model.details(job))
 }
 
@@ -333,7 +345,8 @@ fn Day.take_unusual_step(edit self) {
   lathe = @one_of(lathe_names)
   tool = @one_of(all_tools)
   job = @some_job()
-  match @rng.below(12) {
+  ending = @one_of(["DONE", "RETURN"])
+  match @rng.below(16) {
     0..=1 => {
       materials: List<Text> = if @rng.below(3) == 0 { ["STEEL"] } else { ["BRASS", "STEEL"] }
       positions = 1 + @rng.below(5)
@@ -346,8 +359,10 @@ fn Day.take_unusual_step(edit self) {
     6 => @check(none, "CANCEL {job}", @model.cancel(job))
     7 => @add_order(job)
     8 => @ask_for_work(lathe, @some_tools(@rng.below(6)))
-    9 => @end_work(none, @one_of(["DONE", "RETURN"]), job)
-    else => @end_work(lathe, @one_of(["DONE", "RETURN"]), job)
+    9..=11 => @end_work(none, ending, job, @some_number())
+    12 => @end_work(none, ending, job)
+    13 => @end_work(lathe, ending, job, @some_number())
+    else => @end_work(lathe, ending, job)
   }
 }
 

@@ -1,6 +1,8 @@
 // Parses a line into a request. README.md lists the commands.
 import ./rejection { Rejection }
-import ./shop { Diameter, JobName, Lathe, LatheName, Millimeters, Name, Needs, Positions, Tool }
+import ./shop {
+  AssignmentRef, Diameter, JobName, Lathe, LatheName, Millimeters, Name, Needs, Positions, Tool,
+}
 
 const default_skip_limit = 3
 
@@ -18,8 +20,8 @@ pub type Command =
   | add(job: JobName, needs: Needs, skip_limit: Size)
   | cancel(job: JobName)
   | next(mounted: Set<Tool>)
-  | confirm(job: JobName)
-  | hand_back(job: JobName)
+  | confirm(job: JobName, which: AssignmentRef)
+  | hand_back(job: JobName, which: AssignmentRef)
 
 // Parses a connection's first line.
 pub fn parse_sign_in(line: [u8]) -> SignIn {
@@ -33,7 +35,8 @@ pub fn parse_sign_in(line: [u8]) -> SignIn {
 }
 
 // Case is ignored, so that a tool that's typed two ways can't be taken for two tools.
-pub fn parse(line: [u8]) -> Request {
+// `terminal` is the sender's lathe, or none for a planner.
+pub fn parse(terminal: LatheName?, line: [u8]) -> Request {
   text = (line.utf8() else fail Rejection.unknown_command).upper_ascii()
   match text.words().list()[..] {
     ["LATHE", name, positions, max_diameter, materials] =>
@@ -48,8 +51,14 @@ pub fn parse(line: [u8]) -> Request {
     ["CANCEL", job] => :command(:cancel(parse_name(job)))
     ["NEXT", "-"] => :command(:next(Set()))
     ["NEXT", mounted] => :command(:next(parse_names(mounted, shop.max_positions)))
-    ["DONE", job] => :command(:confirm(parse_name(job)))
-    ["RETURN", job] => :command(:hand_back(parse_name(job)))
+    ["DONE", job] if terminal is some(lathe) =>
+      :command(:confirm(parse_name(job), :on_lathe(lathe)))
+    ["DONE", job, number] if terminal is none =>
+      :command(:confirm(parse_name(job), :numbered(parse_number(number))))
+    ["RETURN", job] if terminal is some(lathe) =>
+      :command(:hand_back(parse_name(job), :on_lathe(lathe)))
+    ["RETURN", job, number] if terminal is none =>
+      :command(:hand_back(parse_name(job), :numbered(parse_number(number))))
     ["LATHES"] => :query(:lathes)
     ["TOOLS"] => :query(:tools)
     ["QUEUE"] => :query(:queue)

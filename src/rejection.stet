@@ -15,7 +15,7 @@ pub type Rejection =
   | no_lathe_fits  // No lathe takes this diameter, material and number of tools.
   | lathe_busy     // The lathe has a job, and couldn't run it after this.
   | not_queued
-  | not_assigned    // The job isn't assigned, or is assigned to another terminal's lathe.
+  | not_assigned    // The job isn't assigned, or not to this lathe or under this number.
   | too_many_tools  // More tools were reported than the lathe has positions.
   | not_shared
   | tool_busy  // The tool can't be shared while several lathes have jobs that need it.

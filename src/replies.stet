@@ -31,7 +31,7 @@ pub fn job_line(name: JobName, job: Job) -> Text {
 pub fn job_details(name: JobName, job: Job) -> Text {
   status = match job.status {
     :queued => "QUEUED"
-    :assigned(lathe) => "ASSIGNED {lathe}"
+    :assigned(lathe) => "ASSIGNED {lathe} {job.assignment}"
     :done(lathe) => "DONE {lathe}"
   }
 

@@ -32,7 +32,7 @@ fn send(edit state: State, caller: Caller, line: Str) -> Text {
 }
 
 fn respond(edit state: State, caller: Caller, line: Str) -> Text {
-  match protocol.parse(line) {
+  match protocol.parse(caller.lathe(), line) {
     :query(query) => commands.answer(state, query)
     :command(command) => commands.run(edit state, caller, command)
   }

@@ -41,7 +41,19 @@ pub data Job {
   skip_limit: Size,
   skips: Size = 0,  // How often it has been passed over for a younger job.
   status: Status = :queued,
+
+  // The number of its latest assignment. It's 0 if there's none, or if that was made before
+  // assignments had numbers.
+  assignment: Size = 0,
 } where skips <= skip_limit
 
 // A job that's due may not be passed over again.
 pub fn Job.is_due(self) -> Bool { @skips == @skip_limit }
+
+// How a DONE or a RETURN says which of a job's assignments it's for. A planner gives the number,
+// and a terminal means the one on its own lathe.
+pub type AssignmentRef = numbered(Size) | on_lathe(LatheName)
+
+pub fn AssignmentRef.matches(self, lathe: LatheName, number: Size) -> Bool {
+  self == :numbered(number) or self == :on_lathe(lathe)
+}

@@ -7,7 +7,7 @@ import server/store
 import ./dispatch { Choice, Floor }
 import ./rejection { Rejection }
 import ./setup { Setup }
-import ./shop { Job, JobName, Lathe, LatheName, Needs, Status, Tool }
+import ./shop { AssignmentRef, Job, JobName, Lathe, LatheName, Needs, Status, Tool }
 
 const max_lathes = 200
 const max_queued_jobs = 5_000
@@ -36,6 +36,7 @@ pub type State {
   jobs: store.Table<JobName, Job, store.InMemory, JobIndexes> = store.Table(),
   pub readonly shared_tools: store.Table<Tool, SharedTool> = store.Table(),
   arrivals: Int = 0,
+  pub readonly assignments: Size = 0,  // the last number that an assignment took
 
   // A job moves here from `jobs` when it's done. These are kept forever, so they're on disk.
   done_jobs: store.Table<JobName, DoneJob, store.OnDisk> = store.Table(),
@@ -355,7 +356,7 @@ fn State.assign_job(edit self, lathe_name: LatheName, lathe: Lathe, mounted: Set
   proved require identical(@lathes.row(lathe_name), some(lathe)) and @is_idle(lathe_name)
   claim if (old self).shares_safely() { @shares_safely() }
   claim if (old self).assignments_fit() { @assignments_fit() }
-  claim identical(self, State { ..old self, jobs: @jobs })
+  claim identical(self, State { ..old self, jobs: @jobs, assignments: @assignments })
   claim @only_dispatches_since(old self, lathe_name)
   claim @saves_choice(old self, (old self).floor().choose(lathe, mounted), lathe_name)
   claim @is_fair_since(old self, lathe_name, lathe, mounted)
@@ -381,7 +382,8 @@ fn State.assign_job(edit self, lathe_name: LatheName, lathe: Lathe, mounted: Set
   }
 
   @count_skips(Set.of(choice.passed_over.map(at => queue[at].0)))
-  @jobs.put(name, Job { ..job, status: :assigned(lathe_name) })
+  @assignments += 1
+  @jobs.put(name, Job { ..job, status: :assigned(lathe_name), assignment: @assignments })
 }
 
 fn State.count_skips(edit self, names: Set<JobName>) {
@@ -396,27 +398,25 @@ fn State.count_skips(edit self, names: Set<JobName>) {
   }
 }
 
-// `by` is the terminal's lathe, or none for a planner, who may act for any lathe. Confirming a job
-// again changes nothing.
-pub fn State.confirm(edit self, name: JobName, by: LatheName?) {
+// Confirming a job again changes nothing. Its lathe may do that, and so may a planner, by any
+// number.
+pub fn State.confirm(edit self, name: JobName, which: AssignmentRef) {
   job = @job(name)
   match job.status {
-    :assigned(lathe) if acts_for(by, lathe) => {
+    :assigned(lathe) if which.matches(lathe, job.assignment) => {
       @jobs.remove(name)
       @done_jobs.insert(name, Job { ..job, status: :done(lathe) })
       @record_sighting(lathe, job.needs.tools)
     }
-    :done(lathe) if acts_for(by, lathe) => {}
+    :done(lathe) if which is :numbered(_) or which == :on_lathe(lathe) => {}
     else => fail Rejection.not_assigned
   }
 }
 
 // The job goes back to its old place in the queue, and keeps its skips.
-pub fn State.hand_back(edit self, name: JobName, by: LatheName?) {
+pub fn State.hand_back(edit self, name: JobName, which: AssignmentRef) {
   job = @job(name)
   :assigned(lathe) = job.status else fail Rejection.not_assigned
-  if not acts_for(by, lathe) { fail Rejection.not_assigned }
+  if not which.matches(lathe, job.assignment) { fail Rejection.not_assigned }
   @jobs.put(name, Job { ..job, status: :queued })
 }
-
-fn acts_for(by: LatheName?, lathe: LatheName) -> Bool { by is none or by == lathe }

@@ -146,12 +146,14 @@ spec fn only_skipped(was: Job?, now: Job?, is_passed_over: Bool) -> Bool {
     and later.arrival == earlier.arrival
     and later.skip_limit == earlier.skip_limit
     and later.status == earlier.status
+    and later.assignment == earlier.assignment
     and later.skips == earlier.skips + if is_passed_over { 1 } else { 0 }
 }
 
-// The job is as it was, but that it's now on the lathe.
-spec fn only_assigned(was: Job?, now: Job?, lathe: LatheName) -> Bool {
-  was is some(job) and identical(now, some(Job { ..job, status: :assigned(lathe) }))
+// The job is as it was, but that it's now on the lathe, under this number.
+spec fn only_assigned(was: Job?, now: Job?, lathe: LatheName, number: Size) -> Bool {
+  was is some(job)
+    and identical(now, some(Job { ..job, status: :assigned(lathe), assignment: number }))
 }
 
 // No job has changed, except that queued ones may have been passed over or given to this lathe.
@@ -161,7 +163,7 @@ spec fn State.only_dispatches_since(self, before: State, lathe: LatheName) -> Bo
     now = @jobs.row(name)
     only_skipped(was, now, false)
       or (before.is_queued(name)
-        and (only_skipped(was, now, true) or only_assigned(was, now, lathe)))
+        and (only_skipped(was, now, true) or only_assigned(was, now, lathe, @assignments)))
   }
 }
 
@@ -174,7 +176,7 @@ spec fn State.saves_choice(self, before: State, picked: Choice?, lathe: LatheNam
     was = before.jobs.row(name)
     now = @jobs.row(name)
     if queue.get(choice.chosen)?.0 == name {
-      only_assigned(was, now, lathe)
+      only_assigned(was, now, lathe, @assignments)
     } else {
       only_skipped(was, now, any at in choice.passed_over { queue.get(at)?.0 == name })
     }

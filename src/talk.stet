@@ -51,7 +51,7 @@ fn read_request(edit connection: listener.Connection) -> List<u8> {
 }
 
 fn respond(caller: Caller, line: [u8]) -> Text {
-  match protocol.parse(line) {
+  match protocol.parse(caller.lathe(), line) {
     :query(query) => store.read_state(
       database.state(),
       state => commands.answer(state, query),

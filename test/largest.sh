@@ -34,7 +34,7 @@ kill -9 "$pid"
 wait "$pid" 2> /dev/null || true
 start_server
 planner "JOB $(names J 1)" 'OK 1'
-grep -q " ASSIGNED $(names L 200)$" lines
+grep -q " ASSIGNED $(names L 200) 2$" lines
 planner QUEUE 'OK 4998'
 [ "$(grep -c ' 1/1$' lines)" = 4998 ]
 planner LATHES 'OK 200'
@@ -43,7 +43,7 @@ planner TOOLS 'OK 1000'
 # A full queue still takes a job back.
 for job in LAST1 LAST2; do planner "ADD $job $bar A" 'OK 0'; done
 planner "ADD EXTRA $bar A" 'ERR full'
-planner "RETURN $(names J 1)" 'OK 0'
+planner "RETURN $(names J 1) 2" 'OK 0'
 planner QUEUE 'OK 5001'
 
 planner "CANCEL $(names J 1)" 'OK 0'
