@@ -4,6 +4,8 @@ import ./sample_shop { ask, plan, shop_with }
 import ./shop { LatheName }
 import ./state { State }
 
+const lathes: List<LatheName> = ["L1", "L2", "L3"]
+
 // A needs the shared tool X.
 fn shop_with_a_on_l1() -> State {
   var shop = shop_with([
@@ -26,22 +28,65 @@ fn status(edit shop: State, job: Str) -> Text {
   plan(edit shop, "JOB {job}").lines()[1].words().list()[5..].join(" ")
 }
 
-// Returns a planner's line for the job's present assignment, with whatever JOB shows after the
-// lathe.
-fn line_to_end(edit shop: State, command: Str, job: Str) -> Text {
-  "{command} {job} {status(edit shop, job).words().list()[2..].join(" ")}"
-}
-
 test "a planner's late request leaves a job with the lathe that has since taken it" {
   var shop = shop_with_a_on_l1()
-  hand_back = line_to_end(edit shop, "RETURN", "A")
-  late = line_to_end(edit shop, each("RETURN", "DONE"), "A")
-  expect plan(edit shop, hand_back) == "OK 0"
+  expect plan(edit shop, "JOB A") == "OK 1\nA 9 STEEL 0/3 X ASSIGNED L1 1"
+  expect plan(edit shop, "RETURN A 1") == "OK 0"
   take_a(edit shop, "L2")
 
-  expect plan(edit shop, late) == "ERR not_assigned"
+  for late in ["RETURN A 1", "DONE A 1"] { expect plan(edit shop, late) == "ERR not_assigned" }
   expect ask(edit shop, "L3", "NEXT -") == "OK 0"
+  expect status(edit shop, "A") == "ASSIGNED L2 2"
   expect ask(edit shop, "L2", "DONE A") == "OK 0"
+}
+
+test "a lathe that takes a job again gets a new number, but not one that's told of it again" {
+  var shop = shop_with_a_on_l1()
+  expect plan(edit shop, "RETURN A 1") == "OK 0"
+  take_a(edit shop, "L1")
+  expect plan(edit shop, "RETURN A 1") == "ERR not_assigned"
+
+  expect ask(edit shop, "L1", "NEXT X") == "OK 1\nRUN A 9 STEEL 0/3"
+  expect status(edit shop, "A") == "ASSIGNED L1 2"
+  expect plan(edit shop, "RETURN A 2") == "OK 0"
+}
+
+test "numbers count across the shop, and any of them confirms a job that's already done" {
+  var shop = shop_with_a_on_l1()
+  expect plan(edit shop, "ADD B 9 STEEL T") == "OK 0"
+  expect ask(edit shop, "L2", "NEXT T") == "OK 1\nRUN B 9 STEEL 0/3"
+  expect status(edit shop, "B") == "ASSIGNED L2 2"
+  expect plan(edit shop, "DONE A 2") == "ERR not_assigned"
+
+  for number in [1, 1, 7] { expect plan(edit shop, "DONE A {number}") == "OK 0" }
+  expect plan(edit shop, "RETURN A 1") == "ERR not_assigned"
+  expect plan(edit shop, "JOB A") == "OK 1\nA 9 STEEL 0/3 X DONE L1"
+}
+
+test "a planner has to give a known job and its number" {
+  var shop = shop_with_a_on_l1()
+  (arguments, reason) = each(
+    ("A", "bad_arguments"),
+    ("Z", "bad_arguments"),
+    ("-", "bad_arguments"),
+    ("A 1 1", "bad_arguments"),
+    ("- 1", "bad_name"),
+    ("A L1", "bad_number"),
+    ("A -1", "bad_number"),
+    ("A 18446744073709551617", "bad_number"),
+    ("A 0", "not_assigned"),
+    ("Z 1", "no_such_job"),
+  )
+  expect plan(edit shop, "{each("RETURN", "DONE")} {arguments}") == "ERR {reason}"
+  expect status(edit shop, "A") == "ASSIGNED L1 1"
+}
+
+test "a terminal gives no number" {
+  var shop = shop_with_a_on_l1()
+  line = "{each("RETURN", "DONE")} {each("A 1", "A L1", "Z 1", "- 1")}"
+  for lathe in lathes { expect ask(edit shop, lathe, line) == "ERR bad_arguments" }
+  expect ask(edit shop, "L2", "RETURN A") == "ERR not_assigned"
+  expect ask(edit shop, "L1", "DONE A") == "OK 0"
 }
 
 // ## Any delay, and any number of repeats
@@ -52,7 +97,10 @@ data Spell { job: Text, began: Int }
 // A line that a planner wrote during a spell, to end it.
 data Letter { line: Text, spell: Spell }
 
-const lathes: List<LatheName> = ["L1", "L2", "L3"]
+fn line_to_end(edit shop: State, command: Str, job: Str) -> Text {
+  ["ASSIGNED", _, number] = status(edit shop, job).words().list() else panic("it's assigned")
+  "{command} {job} {number}"
+}
 
 test "a planner's request ends the assignment that it was written for, and no other" (seed: u64) {
   var shop = shop_with(["SHARE X"]), rng = random.new(seed)

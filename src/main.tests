@@ -229,3 +229,62 @@ test "a repeat isn't answered from a change that's still being saved" {
     expect send("after", "JOB {status.cut(' ').0}") == "OK 1\n{status}"
   })
 }
+
+// ## Assignment numbers
+
+const run_a = "OK 2\nRUN A 9 STEEL 0/3\nLOAD X"
+
+fn status_of_a(connection: Str) -> Text {
+  send(connection, "JOB A").trim_prefix("OK 1\nA 9 STEEL 0/3 X ")
+}
+
+test "a number isn't given again after its job is canceled and the server is killed" {
+  with_server(() => {
+    open_shop(["A 9 STEEL X"])
+    expect send("L1", "NEXT -") == run_a
+    expect send("L1", "RETURN A") == "OK 0"
+    expect send("ann", "CANCEL A") == "OK 0"
+    close("L1")
+    kill()
+    start([])
+
+    sign_in_planner("after")
+    sign_in_terminal("L1")
+    expect send("after", "ADD A 9 STEEL X") == "OK 0"
+    expect send("L1", "NEXT -") == run_a
+    expect send("after", "DONE A 1") == "ERR not_assigned"
+    expect status_of_a("after") == "ASSIGNED L1 2"
+  })
+}
+
+// If it were shown sooner, a power failure could let another assignment take the same number.
+test "a number isn't shown until it's on disk" {
+  with_server(() => {
+    open_shop(["A 9 STEEL X"])
+    set_disk_fault(:slow(3s))
+    expect write_bytes("L1", "NEXT -\n", 1s).bytes() == ""
+    expect status_of_a("ann") == "QUEUED"
+    expect write_bytes("L1", "", 10s).bytes() == "{run_a}\n"
+    expect status_of_a("ann") == "ASSIGNED L1 1"
+  })
+}
+
+test "of planners who hand back a job at once, one does, and a lathe that takes it keeps it" {
+  with_server(() => {
+    open_shop(["A 9 STEEL X"])
+    sign_in_planner("other")
+    expect send("L1", "NEXT -") == run_a
+    (first, work, second) = simulate(
+      only: [],
+      () => tasks.all(
+        () => send("ann", "RETURN A 1"),
+        () => send("L2", "NEXT -"),
+        () => send("other", "RETURN A 1"),
+      ),
+    )
+
+    expect (first, second) is ("OK 0", "ERR not_assigned") | ("ERR not_assigned", "OK 0")
+    expect work == run_a or work == "OK 0"
+    expect status_of_a("ann") == if work == run_a { "ASSIGNED L2 2" } else { "QUEUED" }
+  })
+}
