@@ -42,6 +42,42 @@ pub fn run(edit state: State, caller: Caller, command: Command) -> Text {
     }
   }
 
+  // Whenever it arrives, nothing that a planner sends takes a job from an operator, unless it has
+  // that job's name and the number of that assignment.
+  claim every name: JobName {
+    if caller is :planner
+        and (old state).saved_job(name) is some(job)
+        and job.status is :assigned(_) {
+      identical(state.saved_job(name), some(job))
+        or command == :confirm(name, :numbered(job.assignment))
+        or command == :hand_back(name, :numbered(job.assignment))
+    }
+  }
+
+  // With any other number, nothing changes. It's refused, unless it confirms a job that's done.
+  claim if caller is :planner and command is :confirm(name, which) | :hand_back(name, which) {
+    was = (old state).saved_job(name)
+    if which is :numbered(_) and not names_assignment(caller, which, was) {
+      identical(state, old state)
+        and succeeds == (command is :confirm(_, _) and was?.status is some(:done(_)))
+    }
+  }
+
+  // A job that's given out takes the shop's next number, and nothing else changes a job's number.
+  claim every name: JobName {
+    if (old state).saved_job(name) is some(was) and state.saved_job(name) is some(now) {
+      if was.status is :queued and now.status is :assigned(_) {
+        now.assignment == (old state).assignments + 1 and state.assignments == now.assignment
+      } else {
+        now.assignment == was.assignment
+      }
+    }
+  }
+
+  // Nothing else uses a number up, or gives one back.
+  claim state.assignments == (old state).assignments
+    or (caller is :terminal(lathe) and (old state).is_idle(lathe) and not state.is_idle(lathe))
+
   // The shop's past doesn't pile up in memory. No command leaves a job there once it has ended.
   claim every name: JobName {
     if state.has_ended_in_memory(name) { (old state).has_ended_in_memory(name) }
@@ -141,6 +177,11 @@ spec fn names_assignment(caller: Caller, which: AssignmentRef, job: Job?) -> Boo
 }
 
 pub fn answer(state: State, query: Query) -> Text {
+  // JOB describes the job as it's saved, so the number that it shows is the one that `run` takes.
+  claim if query is :job(name) and state.saved_job(name) is some(job) {
+    succeeds and result == replies.ok([replies.job_details(name, job)])
+  }
+
   lines = match query {
     :lathes => state.lathes.all()
       .map(row => replies.lathe_line(row.key(), row.value(), state.job_on(row.key())?.0))

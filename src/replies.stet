@@ -29,6 +29,8 @@ pub fn job_line(name: JobName, job: Job) -> Text {
 }
 
 pub fn job_details(name: JobName, job: Job) -> Text {
+  claim if job.status is :assigned(lathe) { result.ends_with("ASSIGNED {lathe} {job.assignment}") }
+
   status = match job.status {
     :queued => "QUEUED"
     :assigned(lathe) => "ASSIGNED {lathe} {job.assignment}"

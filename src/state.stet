@@ -81,6 +81,14 @@ pub State is saved_state.Stored {
     kept_joins_at_back = tx.keeps_rule("a new job joins the back of the queue", joins_at_back)
     proved require kept_joins_at_back
 
+    numbered_afresh = before.assignments <= after.assignments
+      and after.all_job_changes(
+        before,
+        (was, now) => number_may_follow(was, now, before.assignments, after.assignments),
+      )
+    kept_numbers = tx.keeps_rule("an assignment takes a new number, and keeps it", numbered_afresh)
+    proved require kept_numbers
+
     // This can be broken from either side, by saving a job or by changing or removing a lathe.
     jobs_fit = after.jobs.all_changes(before.jobs, (_, _, job) => after.suits_its_lathe(job))
       and after.lathes.all_changes(
@@ -126,6 +134,17 @@ fn skips_may_follow(was: Job?, now: Job?) -> Bool {
   earlier = was else return later.skips == 0
   stays_queued = earlier.status is :queued and later.status is :queued
   later.skips == earlier.skips or (stays_queued and later.skips == earlier.skips + 1)
+}
+
+// `last_before` and `last_after` are the shop's last numbers on each side of the change.
+fn number_may_follow(was: Job?, now: Job?, last_before: Size, last_after: Size) -> Bool {
+  later = now else return true
+  earlier = was else return later.assignment == 0
+  if earlier.status is :queued and later.status is :assigned(_) {
+    last_before < later.assignment <= last_after
+  } else {
+    later.assignment == earlier.assignment
+  }
 }
 
 fn State.suits_its_lathe(self, job: Job?) -> Bool {
@@ -337,6 +356,7 @@ pub fn State.next_work(edit self, lathe_name: LatheName, mounted: Set<Tool>) -> 
   claim if before.assignments_fit() { @assignments_fit() }
   claim identical(@lathes, old @lathes) and @arrivals == old @arrivals
   claim @only_dispatches_since(before, lathe_name)
+  claim @counts_assignment_since(before, lathe_name)
   claim every tool: Tool { @is_shared(tool) == before.is_shared(tool) }
 
   lathe = @lathes.get(lathe_name) else fail Rejection.no_such_lathe
@@ -358,6 +378,7 @@ fn State.assign_job(edit self, lathe_name: LatheName, lathe: Lathe, mounted: Set
   claim if (old self).assignments_fit() { @assignments_fit() }
   claim identical(self, State { ..old self, jobs: @jobs, assignments: @assignments })
   claim @only_dispatches_since(old self, lathe_name)
+  claim @counts_assignment_since(old self, lathe_name)
   claim @saves_choice(old self, (old self).floor().choose(lathe, mounted), lathe_name)
   claim @is_fair_since(old self, lathe_name, lathe, mounted)
 

@@ -78,8 +78,34 @@ test "a done job that an older release left in memory is still done" {
   expect plan(edit shop, "JOB J") == "OK 1\nJ 9 STEEL 0/3 A DONE L1"
 }
 
+// Gives J2 to the lathe under this number, and sets the shop's last number, which was 2.
+fn assign_j2(edit state: State, lathe: LatheName, number: Size = 3, last: Size = 3) {
+  expect state.jobs.update("J2", job => {
+    job.status = :assigned(lathe)
+    job.assignment = number
+  })
+
+  state.assignments = last
+}
+
+fn rule_broken_by_numbering(number: Size, last: Size) -> Text? {
+  broken_rule(state => {
+    state.shared_tools.remove("X")
+    assign_j2(edit state, "L2", number, last)
+  })
+}
+
+test "an assignment's number can't be changed, used again or left for a later one to use" {
+  rule = "an assignment takes a new number, and keeps it"
+  expect rule_broken_by_numbering(number: 3, last: 3) == none
+  expect rule_broken_by_numbering(number: each(0, 1, 2), last: 3) == rule
+  expect rule_broken_by_numbering(number: 3, last: 2) == rule
+  expect rule_broken_by("J1", job => { job.assignment = 1 }) == rule
+  expect broken_rule(state => { state.assignments = 1 }) == rule
+}
+
 test "a second lathe can't be given a shared tool" {
-  expect rule_broken_by("J2", job => { job.status = :assigned("L2") })
+  expect broken_rule(state => assign_j2(edit state, "L2"))
     == "a shared tool is assigned to one lathe at most"
 }
 
@@ -131,7 +157,7 @@ test "a job can't be put on a lathe that doesn't exist, or that doesn't fit it" 
       materials: Set.of(["STEEL"]),
     })
 
-    expect state.jobs.update("J2", job => { job.status = :assigned(lathe) })
+    assign_j2(edit state, lathe)
   })
 
   expect rule == "an assigned job is on a lathe that fits it"

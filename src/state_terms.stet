@@ -167,6 +167,12 @@ spec fn State.only_dispatches_since(self, before: State, lathe: LatheName) -> Bo
   }
 }
 
+// The shop has used one more number if the lathe has been given a job, and otherwise none.
+spec fn State.counts_assignment_since(self, before: State, lathe: LatheName) -> Bool {
+  is_given_job = before.is_idle(lathe) and not @is_idle(lathe)
+  @assignments == before.assignments + if is_given_job { 1 } else { 0 }
+}
+
 // The chosen job is on the lathe, each that was passed over has one more skip, and no other job has
 // changed.
 spec fn State.saves_choice(self, before: State, picked: Choice?, lathe: LatheName) -> Bool {
