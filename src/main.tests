@@ -102,6 +102,38 @@ test "the server doesn't start with a token for two roles, or for a lathe that c
   })
 }
 
+// Starts the server again with these tokens in the list, and returns whether it listens. If it
+// doesn't, it has to exit with 2 and name the list, without showing the secret.
+fn starts_with_tokens(list: Str, tokens: Str, secret: Str) -> Bool {
+  kill()
+  since = checkpoint()
+  start(["{list}={tokens}"])
+  if since.output().contains("listening") { return true }
+
+  expect since.exit_codes() == [2] and since.output() == ""
+  for name in ["PLANNER_TOKENS", "LATHE_TOKENS"] { expect since.was_logged(name) == (name == list) }
+  expect not since.was_logged(secret)
+  false
+}
+
+test "the server doesn't start with a token of several words" {
+  with_server(() => {
+    list = each("PLANNER_TOKENS", "LATHE_TOKENS")
+    expect not starts_with_tokens(list, "L1:example token for l1", secret: "example token")
+  })
+}
+
+test "a token may fill its sign-in line, but the server doesn't start with a longer one" {
+  (list, role, size) =
+    each(("PLANNER_TOKENS", "PLANNER", 4_088), ("LATHE_TOKENS", "TERMINAL", 4_087))
+  longest = "z".repeat(size)
+  with_server(() => {
+    expect starts_with_tokens(list, "L1:{longest}", secret: "zzzz")
+    expect send("new", "{role} {longest}") == "OK 0"
+    expect not starts_with_tokens(list, "L1:{longest}z", secret: "zzzz")
+  })
+}
+
 // ## Races and failures
 
 const lathes: List<Text> = ["L1", "L2", "L3"]
