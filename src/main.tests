@@ -1,4 +1,6 @@
 // These tests run the real main on a simulated network, disk and clock.
+import json
+import random
 import tasks
 import server/scenarios {
   checkpoint, close, kill, power_loss, set_disk_fault, start, wait, write_bytes,
@@ -123,14 +125,48 @@ test "the server doesn't start with a token of several words" {
   })
 }
 
+// Each list, the word that its tokens sign in with, and the bytes that this leaves on the line.
+const token_lists: List<(Text, Text, Size)> = [
+  ("PLANNER_TOKENS", "PLANNER", 4_088),
+  ("LATHE_TOKENS", "TERMINAL", 4_087),
+]
+
 test "a token may fill its sign-in line, but the server doesn't start with a longer one" {
-  (list, role, size) =
-    each(("PLANNER_TOKENS", "PLANNER", 4_088), ("LATHE_TOKENS", "TERMINAL", 4_087))
+  (list, role, size) = each(token_lists)
   longest = "z".repeat(size)
   with_server(() => {
     expect starts_with_tokens(list, "L1:{longest}", secret: "zzzz")
     expect send("new", "{role} {longest}") == "OK 0"
     expect not starts_with_tokens(list, "L1:{longest}z", secret: "zzzz")
+  })
+}
+
+test "the server starts just when every token in a list can sign in" (seed: u64) {
+  var rng = random.new(seed)
+  (list, role, max_size) = token_lists[rng.below(2)]
+  odd = " \t\n\r\u{c}:,\"\\\{}=/é\u{a0}".char_list()
+  var token = "Secret"
+  for _ in 0..rng.below(4) { token.add("{odd[rng.below(odd.size)]}z") }
+  if rng.below(2) == 0 { token.add("z".repeat(max_size - token.size + rng.below(2))) }
+
+  owner = if role == "PLANNER" { "Ann Lee" } else { "L1" }
+  var entries: List<(Text, Text)> = [
+    (token, owner),
+    ("Secret-of-a-second", "L2"),
+    ("Secret-of-a-third", "L3"),
+  ]
+  rng.shuffle(edit entries)
+  needs_json = token.has(',') or token.has('"')
+  tokens = if needs_json or rng.below(2) == 0 {
+    " ".repeat(rng.below(2)) + json.encode(Map.of_pairs(entries))
+  } else {
+    entries.map(((secret, name)) => "{name}:{secret}").join(",")
+  }
+
+  is_usable = token.words().count() == 1 and token.size <= max_size
+  with_server(() => {
+    expect starts_with_tokens(list, tokens, secret: "Secret") == is_usable
+    if is_usable { expect send("new", "{role} {token}") == "OK 0" }
   })
 }
 
