@@ -1,8 +1,10 @@
 // Who is calling, and what they may do.
+import json
 import net
+import settings
 import server/auth_throttle
 import server/config
-import ./protocol { Command }
+import ./protocol { Command, SignIn }
 import ./rejection { Rejection }
 import ./shop { LatheName, Name }
 
@@ -11,8 +13,8 @@ pub type Caller = planner | terminal(LatheName)
 pub type Tokens { planners: config.Tokens, terminals: config.Tokens }
 
 pub fn Tokens.from_env() -> Tokens {
-  planners = config.tokens_from_env("PLANNER_TOKENS")
-  terminals = config.tokens_from_env("LATHE_TOKENS")
+  planners = read_tokens("PLANNER_TOKENS", token => :planner(token))
+  terminals = read_tokens("LATHE_TOKENS", token => :terminal(token))
   if planners.overlaps(terminals) {
     fail config.exit_error(2, "a token is in both PLANNER_TOKENS and LATHE_TOKENS")
   }
@@ -22,6 +24,31 @@ pub fn Tokens.from_env() -> Tokens {
   }
 
   Tokens { planners, terminals }
+}
+
+// Reads one list, and fails if any of its tokens could never sign in.
+fn read_tokens(list: Literal, sign_in_with: fn(Str) -> SignIn) -> config.Tokens {
+  tokens = config.tokens_from_env(list)
+  setting = settings.secret(list) else panic("its tokens have just been read")
+  if not tokens_in(setting.expose()).all(token => sign_in_with(token).can_be_sent()) {
+    fail config.invalid(
+      list,
+      "each token has to be one word, and fit in a sign-in line of {protocol.max_line_size} bytes",
+    )
+  }
+
+  tokens
+}
+
+// A `config.Tokens` only keeps hashes, so this finds the tokens in a setting that it has accepted.
+// That's either a JSON object from tokens to names, or name:token pairs.
+fn tokens_in(setting: Str) -> List<Text> {
+  if setting.trim_start().starts_with("\{") {
+    owners = json.try_decode<Map<Text, Text>>(setting) else panic("it has been read as JSON")
+    return owners.keys()
+  }
+
+  setting.split(',').map(pair => copy (pair.cut(':').1 else panic("each pair has a token")))
 }
 
 fn lathe_name(owner: Str) -> LatheName? { Name.of(owner.upper_ascii()) }

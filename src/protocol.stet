@@ -4,6 +4,7 @@ import ./shop {
   AssignmentRef, Diameter, JobName, Lathe, LatheName, Millimeters, Name, Needs, Positions, Tool,
 }
 
+pub const max_line_size = 4_096  // This has room for the longest list of the longest names.
 const default_skip_limit = 3
 
 pub type SignIn = planner(token: Text) | terminal(token: Text)
@@ -32,6 +33,17 @@ pub fn parse_sign_in(line: [u8]) -> SignIn {
     "TERMINAL" => :terminal(token)
     else => fail Rejection.sign_in_first
   }
+}
+
+// Whether the shortest line for this sign-in would be read whole, and parsed as it was meant.
+pub fn SignIn.can_be_sent(self) -> Bool {
+  line = match self {
+    :planner(token) => "PLANNER {token}"
+    :terminal(token) => "TERMINAL {token}"
+  }
+
+  parsed = parse_sign_in(line) catch _ { return false }
+  line.size <= max_line_size and parsed == self
 }
 
 // Case is ignored, so that a tool that's typed two ways can't be taken for two tools.

@@ -11,8 +11,6 @@ import ./rejection { Rejection }
 import ./replies
 import ./state { database }
 
-const max_line_size = 4_096  // This has room for the longest list of the longest names.
-
 pub const options: listener.Options = listener.Options {
   request_read_timeout: 30s,
   shutdown_timeout: 4s,
@@ -47,7 +45,7 @@ pub fn handle_connection(edit connection: listener.Connection, tokens: Tokens) {
 
 fn read_request(edit connection: listener.Connection) -> List<u8> {
   connection.mark_idle()  // A shutdown doesn't wait for a connection that is between requests.
-  connection.read_line(max_line_size)
+  connection.read_line(protocol.max_line_size)
 }
 
 fn respond(caller: Caller, line: [u8]) -> Text {
