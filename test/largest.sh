@@ -46,7 +46,13 @@ planner "ADD EXTRA $bar A" 'ERR full'
 planner "RETURN $(names J 1) 2" 'OK 0'
 planner QUEUE 'OK 5001'
 
-planner "CANCEL $(names J 1)" 'OK 0'
+# It's given out again under the next number, which is the only one that confirms it.
+connect_terminal
+terminal 'NEXT -' 'OK 101'
+planner "DONE $(names J 1) 2" 'ERR not_assigned'
+planner "DONE $(names J 1) 3" 'OK 0'
+
+planner "CANCEL $(names J 2)" 'OK 0'
 planner "UNSHARE $(names T 1)" 'OK 0'
 planner "RETIRE $(names L 200)" 'OK 0'
 
