@@ -1,27 +1,10 @@
 # Notes
 
 ## Open questions
-SPEC.md leaves these open. Each has the answer that the program gives today.
+Each has the answer that the program gives today.
 
-- **What if two jobs at their skip limits want the same lathe or shared tool?** Both can't be next,
-  so the older goes first.
-- **Is a lathe "capable" of a job whose shared tool is in use?** No. So that such a job can't wait
-  forever, losing a shared tool to a younger job counts as a skip, and at the limit its shared tools
-  are reserved for it. That can leave a lathe idle until the job starts or is canceled.
-- **Should a reservation hold while the job's only lathe is switched off?** It does, until that
-  lathe is retired. Meanwhile a younger job that's at its own limit waits for a tool that nobody is
-  using, and others go ahead of it. Letting it have the tool would pass over the older job instead.
-- **Should a lathe be offered a job that it has just handed back?** It is, since it's still capable.
-  A job that can't be made has to be canceled by a planner. Until then, one that's at its limit is
-  all that the lathe is offered.
-- **Should `SHARE` wait while the tool is mounted, but not needed, on a running lathe?** It doesn't,
-  since reports aren't kept. Another lathe can be told to load the tool, with no `FROM`, and the
-  first is only told to unload it with its next setup.
-- **Should the look ahead count a job that's waiting for a shared tool?** It does, since the tool
-  may be free by the next setup. If it isn't, that can cost a change.
-- **Can a tool take several positions, or a shared tool have several copies?** No. Each tool takes
-  one position. The shop has one of each shared tool, and enough of every other.
-- **How long should a done job be kept?** Forever, on disk, so its name can never be used again.
+- **Should `CANCEL` say which job of that name it means?** It only gives the name. So if a job is
+  canceled and its name is used again, a late repeat cancels the new job, if that's still queued.
 
 ## Rules that must always hold
 1. My lathe is never given a job that it can't run, or a setup with more tools than it has positions.
@@ -41,6 +24,15 @@ SPEC.md leaves these open. Each has the answer that the program gives today.
     again.
 
 ## Other rules
+- Of two due jobs, the older goes first.
+- A lathe isn't capable of a job whose shared tool is in use. A due job reserves its shared tools,
+  even while its only lathe is switched off, so a younger job can wait for a tool that's unused.
+- A lathe may be offered a job that it has just handed back. A planner has to cancel one that can't
+  be made.
+- `SHARE` doesn't wait for a tool that sits unneeded in a running lathe.
+- The look ahead counts a job that's waiting for a shared tool.
+- A tool takes one position. The shop has one copy of each shared tool, and enough of every other.
+- Done jobs are kept forever, so their names can't be used again.
 - A lathe has one job at a time. If it asks again, it gets the same job, with swaps worked out from
   its new report. No more skips are counted, and the assignment keeps its number.
 - A job that's handed back has its old place in the queue, and keeps its skips.
