@@ -1,10 +1,7 @@
 # Notes
 
 ## Open questions
-Each has the answer that the program gives today.
-
-- **Should `CANCEL` say which job of that name it means?** It only gives the name. So if a job is
-  canceled and its name is used again, a late repeat cancels the new job, if that's still queued.
+None.
 
 ## Rules that must always hold
 1. My lathe is never given a job that it can't run, or a setup with more tools than it has positions.
@@ -22,13 +19,30 @@ Each has the answer that the program gives today.
 10. A planner can always confirm or hand back an assigned job, by the number that `JOB` shows.
 11. No assignment's number is given twice, even after a crash, or when a canceled job's name is used
     again.
+12. While a hold stands, the job gets no new assignment. While a decline stands, the job is never
+    given to that lathe.
+13. A queued job that's held, or that every lathe that fits it has declined, keeps no other job
+    waiting, keeps its place and gains no skips.
+14. A queued job is missing from `BLOCKED` exactly when some lathe fits it and hasn't declined it, it
+    isn't held, and none of its shared tools is in use or reserved against it.
 
 ## Other rules
 - Of two due jobs, the older goes first.
 - A lathe isn't capable of a job whose shared tool is in use. A due job reserves its shared tools,
   even while its only lathe is switched off, so a younger job can wait for a tool that's unused.
-- A lathe may be offered a job that it has just handed back. A planner has to cancel one that can't
-  be made.
+- A lathe may be offered a job that it has just handed back, unless it declined it or the job is held.
+- Only a planner holds a job, or lifts a hold or a decline. Only a job's own terminal declines it.
+- A hold doesn't end an assignment, or stop the job from being confirmed, handed back or declined.
+- A lathe that has declined a job counts as one that doesn't fit it. So it can still cost the job a
+  skip by taking one of its shared tools, if another lathe could run the job.
+- Holds and declines outlast crashes and later assignments, and go when the job is done or canceled.
+  `RETIRE` drops a lathe's declines, and changing the lathe keeps them.
+- A lathe can have 100 declines standing. That counts those of jobs that are held, that are on
+  another lathe, or that it no longer fits.
+- A due job reserves its shared tools even while it waits for one of them, so `BLOCKED` can name a
+  job that's listed itself.
+- `CANCEL`, `HOLD` and `RELEASE` go by the job's name alone. A late repeat acts on whichever job has
+  that name by then.
 - `SHARE` doesn't wait for a tool that sits unneeded in a running lathe.
 - The look ahead counts a job that's waiting for a shared tool.
 - A tool takes one position. The shop has one copy of each shared tool, and enough of every other.
