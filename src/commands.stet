@@ -135,6 +135,11 @@ pub fn run(edit state: State, caller: Caller, command: Command) -> Text {
     :unshare(tool) => state.unshare_tool(tool)
     :add(job, needs, skip_limit) => state.add_job(job, needs, skip_limit)
     :cancel(job) => state.cancel_job(job)
+    :hold(job, reason) => {
+      state.set_hold(job, reason)
+      return replies.ok(replies.hold_lines(state.job(job)))
+    }
+    :lift_hold(job) => state.set_hold(job, none)
     :confirm(job, which) => state.confirm(job, which)
     :hand_back(job, which) => state.hand_back(job, which)
     :next(mounted) => {
@@ -179,7 +184,7 @@ spec fn names_assignment(caller: Caller, which: AssignmentRef, job: Job?) -> Boo
 pub fn answer(state: State, query: Query) -> Text {
   // JOB describes the job as it's saved, so the number that it shows is the one that `run` takes.
   claim if query is :job(name) and state.saved_job(name) is some(job) {
-    succeeds and result == replies.ok([replies.job_details(name, job)])
+    succeeds and result == replies.ok(replies.job_lines(name, job))
   }
 
   lines = match query {
@@ -187,7 +192,7 @@ pub fn answer(state: State, query: Query) -> Text {
       .map(row => replies.lathe_line(row.key(), row.value(), state.job_on(row.key())?.0))
     :tools => state.shared_tools.all().map(row => replies.tool_line(row.key(), row.value()))
     :queue => state.queue().map(((name, job)) => replies.job_line(name, job))
-    :job(name) => [replies.job_details(name, state.job(name))]
+    :job(name) => replies.job_lines(name, state.job(name))
   }
 
   replies.ok(lines)

@@ -304,6 +304,8 @@ test "no request needs room for another copy of the queued jobs' tools" {
     (none, "UNSHARE X"),
     (none, "ADD NEW 9 STEEL A"),
     (none, "CANCEL J0"),
+    (none, "HOLD J0 WHY"),
+    (none, "RELEASE J0"),
     (none, "QUEUE"),
     (none, "JOB J0"),
     (none, "LATHES"),

@@ -55,7 +55,7 @@ pub fn Floor.choose(self, lathe: Lathe, mounted: Set<Tool>) -> Choice? {
   }
 
   claim every at, job in @queue {
-    if at_limit(job) and can_make(lathe, job) and not job.needs.tools.has_any(@shared_tools) {
+    if at_limit(job) and is_open_to(lathe, job) and not job.needs.tools.has_any(@shared_tools) {
       result is some(choice) and choice.chosen <= at
     }
   }
@@ -89,7 +89,7 @@ fn Floor.capabilities(self, lathe: Lathe) -> List<Bool> {
     invariant every i in 0..at { is_capable[i] == @can_start(lathe, i) }
     invariant every tool: Tool { unavailable.has(tool) == @is_unavailable(tool, at) }
 
-    is_capable.push(lathe.fits(job.needs) and not job.needs.tools.has_any(unavailable))
+    is_capable.push(may_take(lathe, job) and not job.needs.tools.has_any(unavailable))
     if job.is_due() and @has_lathe_for(job) {
       unavailable.add_all(job.needs.tools.intersection(@shared_tools))
     }
@@ -98,8 +98,10 @@ fn Floor.capabilities(self, lathe: Lathe) -> List<Bool> {
   is_capable
 }
 
-// A job can be left with no lathe if one is retired or changed.
-fn Floor.has_lathe_for(self, job: Job) -> Bool { @lathes.any(lathe => lathe.fits(job.needs)) }
+fn may_take(lathe: Lathe, job: Job) -> Bool { job.hold is none and lathe.fits(job.needs) }
+
+// A job has no lathe while it's held, and can be left with none if one is retired or changed.
+fn Floor.has_lathe_for(self, job: Job) -> Bool { @lathes.any(lathe => may_take(lathe, job)) }
 
 fn Floor.best_job(self, is_capable: [Bool], mounted: Set<Tool>) -> Int? {
   require is_capable.size == @queue.size
@@ -129,14 +131,14 @@ fn Floor.rank(self, job: Job, mounted: Set<Tool>) -> Int {
   if job.is_due() { -1 } else { setup.count_changes(mounted, job.needs.tools, @shared_tools) }
 }
 
-// Returns the needs of each queued job that fits the lathe, in the order that it would pick them
-// after `current` if it never ran out of positions. It's only a guess, since other lathes take jobs
-// too.
+// Returns the needs of each queued job that the lathe may take, in the order that it would pick
+// them after `current` if it never ran out of positions. It's only a guess, since other lathes take
+// jobs too.
 pub fn Floor.forecast(self, lathe: Lathe, mounted: Set<Tool>, current: Job) -> List<Frozen<Needs>> {
   at_hand = mounted.difference(@shared_tools).union(current.needs.tools)
   var ranked = List<(Int, Int)>()
   for at, job in @queue {
-    if lathe.fits(job.needs) { ranked.push((@rank(job, at_hand), at)) }
+    if may_take(lathe, job) { ranked.push((@rank(job, at_hand), at)) }
   }
 
   ranked.sorted().map(((_, at)) => @queue[at].needs)
@@ -153,8 +155,10 @@ pub spec fn can_make(lathe: Lathe, job: Job) -> Bool {
     and lathe.materials.has(job.needs.material)
 }
 
+pub spec fn is_open_to(lathe: Lathe, job: Job) -> Bool { can_make(lathe, job) and job.hold is none }
+
 pub spec fn Floor.can_be_made(self, job: Job) -> Bool {
-  any lathe in @lathes { can_make(lathe, job) }
+  any lathe in @lathes { is_open_to(lathe, job) }
 }
 
 pub spec fn Floor.reserves(self, job: Job, tool: Tool) -> Bool {
@@ -167,7 +171,7 @@ spec fn Floor.is_unavailable(self, tool: Tool, at: Int) -> Bool {
 }
 
 pub spec fn Floor.can_start(self, lathe: Lathe, at: Int) -> Bool {
-  can_make(lathe, @queue[at])
+  is_open_to(lathe, @queue[at])
     and every tool in @queue[at].needs.tools { not @is_unavailable(tool, at) }
 }
 

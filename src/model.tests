@@ -17,6 +17,7 @@ data Order {
   limit: Int,
   skips: Int = 0,
   lathe: Text? = none,
+  hold: Text? = none,
 }
 
 data Model {
@@ -93,6 +94,18 @@ fn Model.cancel(edit self, job: Str) -> Text {
   "OK 0"
 }
 
+// This is RELEASE if `reason` is none.
+fn Model.hold(edit self, job: Str, reason: Text?) -> Text {
+  if @finished.any(order => order.name == job) { return "ERR not_queued" }
+  at = @orders.find_where(order => order.name == job) else return "ERR no_such_job"
+  @orders[at].hold = reason
+  if reason is not none and @orders[at].lathe is some(lathe) {
+    return "OK 1\nASSIGNED {lathe} {@number_of(job)}"
+  }
+
+  "OK 0"
+}
+
 // `command` is DONE or RETURN, and `terminal` is none for a planner.
 fn Model.end(edit self, terminal: Text?, command: Str, job: Str, number: Int?) -> Text {
   if (terminal is none) == (number is none) { return "ERR bad_arguments" }
@@ -108,7 +121,7 @@ fn Model.end(edit self, terminal: Text?, command: Str, job: Str, number: Int?) -
   if command == "DONE" {
     order = @orders.remove(at)
     @see(lathe, order.tools)
-    @finished.push(order)
+    @finished.push(Order { ..order, hold: none })
   } else {
     @orders[at].lathe = none
   }
@@ -140,12 +153,13 @@ fn Model.compete(self, a: Order, b: Order) -> Bool {
 
 // Whether `older` is waiting for a shared tool that `order` needs too.
 fn Model.waits_behind(self, older: Order, order: Order) -> Bool {
-  older.lathe is none and @has_machine_for(older) and @compete(older, order)
+  older.lathe is none and older.hold is none and @has_machine_for(older) and @compete(older, order)
 }
 
 fn Model.can_start(self, machine: Machine, at: Int) -> Bool {
   order = @orders[at]
   order.lathe is none
+    and order.hold is none
     and machine.fits(order)
     and not @orders.any(other => other.lathe is not none and @compete(order, other))
     and not @orders[..at].any(older => older.is_due() and @waits_behind(older, order))
@@ -174,7 +188,7 @@ fn Model.turret_for(self, machine: Machine, mounted: [Text], order: Order) -> Li
   spare = mounted.filter(tool => not @shared_tools.has(tool) and not order.tools.has(tool)).sorted()
   at_hand = spare + order.tools
   later = @queued()
-    .filter(other => machine.fits(other))
+    .filter(other => other.hold is none and machine.fits(other))
     .sorted_by(other => if other.is_due() { -1 } else { @changes(other, at_hand) })
 
   var turret = copy order.tools
@@ -214,7 +228,9 @@ fn Model.details(self, job: Str) -> Text {
     some(lathe) => if is_done { "DONE {lathe}" } else { "ASSIGNED {lathe} {@number_of(job)}" }
   }
 
-  "OK 1\n{order.line()} {order.tools.sorted().join(",")} {status}"
+  var lines: List<Text> = ["{order.line()} {order.tools.sorted().join(",")} {status}"]
+  if order.hold is some(reason) { lines.push("HELD {reason}") }
+  listing(lines)
 }
 
 fn Machine.line(self) -> Text { "{@name} {@positions} {@diameter} {@materials.join(",")}" }
@@ -366,6 +382,22 @@ fn Day.take_unusual_step(edit self) {
   }
 }
 
+// A job is set aside, or released.
+fn Day.take_step_aside(edit self) {
+  job = @some_job()
+  reason = @one_of(["NO_BAR", "CHATTER"])
+  match @rng.below(3) {
+    0 => @check(none, "HOLD {job} {reason}", @model.hold(job, reason))
+    else => @check(none, "RELEASE {job}", @model.hold(job, none))
+  }
+
+  @check(none, "JOB {job}", @model.details(job))
+}
+
+fn Day.compare_jobs(edit self) {
+  for number in 0..=@jobs_named { @check(none, "JOB J{number}", @model.details("J{number}")) }
+}
+
 test "the shop agrees with a plain model" (seed: u64) {
   var day = Day.new(seed)
   for _ in 0..100 {
@@ -381,7 +413,20 @@ test "it also agrees while the shop is changed, and callers make mistakes" (seed
     day.compare_lists()
   }
 
-  for number in 0..=day.jobs_named {
-    day.check(none, "JOB J{number}", day.model.details("J{number}"))
+  day.compare_jobs()
+}
+
+test "it also agrees while jobs are set aside" (seed: u64) {
+  var day = Day.new(seed)
+  for _ in 0..150 {
+    match day.rng.below(6) {
+      0 => day.take_unusual_step()
+      1..=2 => day.take_step_aside()
+      else => day.take_usual_step()
+    }
+
+    day.compare_lists()
   }
+
+  day.compare_jobs()
 }

@@ -1,7 +1,8 @@
 // Parses a line into a request. README.md lists the commands.
 import ./rejection { Rejection }
 import ./shop {
-  AssignmentRef, Diameter, JobName, Lathe, LatheName, Millimeters, Name, Needs, Positions, Tool,
+  AssignmentRef, Diameter, JobName, Lathe, LatheName, Millimeters, Name, Needs, Positions, Reason,
+  Tool,
 }
 
 pub const max_line_size = 4_096  // This has room for the longest list of the longest names.
@@ -20,6 +21,8 @@ pub type Command =
   | unshare(tool: Tool)
   | add(job: JobName, needs: Needs, skip_limit: Size)
   | cancel(job: JobName)
+  | hold(job: JobName, reason: Reason)
+  | lift_hold(job: JobName)
   | next(mounted: Set<Tool>)
   | confirm(job: JobName, which: AssignmentRef)
   | hand_back(job: JobName, which: AssignmentRef)
@@ -61,6 +64,8 @@ pub fn parse(terminal: LatheName?, line: [u8]) -> Request {
     ["ADD", job, diameter, material, tools, limit] =>
       :command(:add(parse_name(job), parse_needs(diameter, material, tools), parse_number(limit)))
     ["CANCEL", job] => :command(:cancel(parse_name(job)))
+    ["HOLD", job, reason] => :command(:hold(parse_name(job), parse_name(reason)))
+    ["RELEASE", job] => :command(:lift_hold(parse_name(job)))
     ["NEXT", "-"] => :command(:next(Set()))
     ["NEXT", mounted] => :command(:next(parse_names(mounted, shop.max_positions)))
     ["DONE", job] if terminal is some(lathe) =>
@@ -82,7 +87,7 @@ pub fn parse(terminal: LatheName?, line: [u8]) -> Request {
 
 fn is_command(word: Str) -> Bool {
   word is "LATHE" | "RETIRE" | "SHARE" | "UNSHARE" | "ADD" | "CANCEL" | "NEXT" | "DONE" | "RETURN"
-    | "LATHES" | "TOOLS" | "QUEUE" | "JOB"
+    | "HOLD" | "RELEASE" | "LATHES" | "TOOLS" | "QUEUE" | "JOB"
 }
 
 fn parse_lathe(positions: Str, max_diameter: Str, materials: Str) -> Lathe {

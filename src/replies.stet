@@ -28,7 +28,17 @@ pub fn job_line(name: JobName, job: Job) -> Text {
   "{name} {diameter_word(job.needs.diameter)} {job.needs.material} {job.skips}/{job.skip_limit}"
 }
 
-pub fn job_details(name: JobName, job: Job) -> Text {
+// Returns the job's details, and then a line for its hold.
+pub fn job_lines(name: JobName, job: Job) -> List<Text> {
+  claim result.first() == job_details(name, job)
+
+  var lines: List<Text> = [job_details(name, job)]
+  if job.hold is some(reason) { lines.push("HELD {reason}") }
+
+  lines
+}
+
+fn job_details(name: JobName, job: Job) -> Text {
   claim if job.status is :assigned(lathe) { result.ends_with("ASSIGNED {lathe} {job.assignment}") }
 
   status = match job.status {
@@ -38,6 +48,11 @@ pub fn job_details(name: JobName, job: Job) -> Text {
   }
 
   "{job_line(name, job)} {names_word(job.needs.tools)} {status}"
+}
+
+// A planner who holds a job is told if a lathe already has it.
+pub fn hold_lines(job: Job) -> List<Text> {
+  if job.status is :assigned(lathe) { ["ASSIGNED {lathe} {job.assignment}"] } else { [] }
 }
 
 // Returns a line for the job, and then one for each tool change.

@@ -15,6 +15,14 @@ pub fn shop_with(lines: [Str]) -> State {
   state
 }
 
+// Returns a shop with these jobs, the shared tool X, the lathe L1 and the smaller L2.
+pub fn two_lathes_with(jobs: [Str]) -> State {
+  var state = shop_with(["LATHE L1 3 32 STEEL", "LATHE L2 3 20 STEEL", "SHARE X"])
+  for job in jobs { expect plan(edit state, "ADD {job}") == "OK 0" }
+
+  state
+}
+
 pub fn plan(edit state: State, line: Str) -> Text { send(edit state, :planner, line) }
 
 pub fn ask(edit state: State, lathe: LatheName, line: Str) -> Text {

@@ -10,6 +10,7 @@ pub type LatheName = Name
 pub type JobName = Name
 pub type Material = Name
 pub type Tool = Name
+pub type Reason = Name
 
 // A name can't begin with a sign, since "-" is how the protocol writes "none".
 fn is_name(text: Str) -> Bool {
@@ -45,6 +46,8 @@ pub data Job {
   // The number of its latest assignment. It's 0 if there's none, or if that was made before
   // assignments had numbers.
   assignment: Size = 0,
+
+  hold: Reason? = none,  // why a planner has set it aside
 } where skips <= skip_limit
 
 // A job that's due may not be passed over again.

@@ -7,7 +7,7 @@ import server/store
 import ./dispatch { Choice, Floor }
 import ./rejection { Rejection }
 import ./setup { Setup }
-import ./shop { AssignmentRef, Job, JobName, Lathe, LatheName, Needs, Status, Tool }
+import ./shop { AssignmentRef, Job, JobName, Lathe, LatheName, Needs, Reason, Status, Tool }
 
 const max_lathes = 200
 const max_queued_jobs = 5_000
@@ -426,7 +426,7 @@ pub fn State.confirm(edit self, name: JobName, which: AssignmentRef) {
   match job.status {
     :assigned(lathe) if which.matches(lathe, job.assignment) => {
       @jobs.remove(name)
-      @done_jobs.insert(name, Job { ..job, status: :done(lathe) })
+      @done_jobs.insert(name, Job { ..job, status: :done(lathe), hold: none })
       @record_sighting(lathe, job.needs.tools)
     }
     :done(lathe) if which is :numbered(_) or which == :on_lathe(lathe) => {}
@@ -440,4 +440,18 @@ pub fn State.hand_back(edit self, name: JobName, which: AssignmentRef) {
   :assigned(lathe) = job.status else fail Rejection.not_assigned
   if not which.matches(lathe, job.assignment) { fail Rejection.not_assigned }
   @jobs.put(name, Job { ..job, status: :queued })
+}
+
+// ## Setting jobs aside
+
+// Replaces the job's hold, or with none lifts it.
+pub fn State.set_hold(edit self, name: JobName, hold: Reason?) {
+  job = @unfinished_job(name)
+  @jobs.put(name, Job { ..job, hold })
+}
+
+fn State.unfinished_job(self, name: JobName) -> Job {
+  job = @job(name)
+  if job.status is :done(_) { fail Rejection.not_queued }
+  job
 }

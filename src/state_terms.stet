@@ -23,7 +23,7 @@ pub spec fn State.is_idle(self, lathe: LatheName) -> Bool {
 
 spec fn State.can_be_made(self, job: Job) -> Bool {
   any name: LatheName {
-    @lathes.row(name) is some(lathe) and dispatch.can_make(lathe, job)
+    @lathes.row(name) is some(lathe) and dispatch.is_open_to(lathe, job)
   }
 }
 
@@ -47,10 +47,10 @@ spec fn State.reserves(self, name: JobName, tool: Tool, arrival: Int) -> Bool {
     and @can_be_made(job)
 }
 
-// The job is queued, the lathe can make it, and no other job has or reserves its shared tools.
+// The job is queued, it's open to the lathe, and no other job has or reserves its shared tools.
 spec fn State.could_start(self, lathe: Lathe, name: JobName) -> Bool {
   job = @jobs.row(name) else return false
-  job.status is :queued and dispatch.can_make(lathe, job) and every tool in job.needs.tools {
+  job.status is :queued and dispatch.is_open_to(lathe, job) and every tool in job.needs.tools {
     is_reserved = any other: JobName { other != name and @reserves(other, tool, job.arrival) }
     not (@is_shared(tool) and (@is_in_use(tool) or is_reserved))
   }
@@ -147,6 +147,7 @@ spec fn only_skipped(was: Job?, now: Job?, is_passed_over: Bool) -> Bool {
     and later.skip_limit == earlier.skip_limit
     and later.status == earlier.status
     and later.assignment == earlier.assignment
+    and later.hold == earlier.hold
     and later.skips == earlier.skips + if is_passed_over { 1 } else { 0 }
 }
 
