@@ -140,6 +140,11 @@ pub fn run(edit state: State, caller: Caller, command: Command) -> Text {
       return replies.ok(replies.hold_lines(state.job(job)))
     }
     :lift_hold(job) => state.set_hold(job, none)
+    :decline(job, reason) => {
+      lathe = caller.lathe() else panic("only a terminal may decline a job")
+      state.decline(job, lathe, reason)
+    }
+    :lift_decline(job, lathe) => state.lift_decline(job, lathe)
     :confirm(job, which) => state.confirm(job, which)
     :hand_back(job, which) => state.hand_back(job, which)
     :next(mounted) => {

@@ -306,6 +306,8 @@ test "no request needs room for another copy of the queued jobs' tools" {
     (none, "CANCEL J0"),
     (none, "HOLD J0 WHY"),
     (none, "RELEASE J0"),
+    ("L2", "DECLINE HELD WHY"),
+    (none, "RELEASE J0 L1"),
     (none, "QUEUE"),
     (none, "JOB J0"),
     (none, "LATHES"),

@@ -1,11 +1,14 @@
 // Decides which job a lathe gets.
 import ./setup
-import ./shop { Job, Lathe, Needs, Tool }
+import ./shop { Job, Lathe, LatheName, Needs, Tool }
+
+// A lathe, with the name that its declines are under.
+pub data Station { name: LatheName, lathe: Lathe }
 
 // All that a choice depends on, apart from the lathe that's asking.
 pub data Floor {
   queue: List<Job>,  // oldest first
-  lathes: List<Lathe>,
+  stations: List<Station>,
   shared_tools: Set<Tool>,
   tools_in_use: Set<Tool>,  // the tools of every assigned job
 }
@@ -13,21 +16,21 @@ pub data Floor {
 // These are places in the queue.
 pub data Choice { chosen: Int, passed_over: List<Int> }
 
-pub fn Floor.choose(self, lathe: Lathe, mounted: Set<Tool>) -> Choice? {
+pub fn Floor.choose(self, station: Station, mounted: Set<Tool>) -> Choice? {
   // The lathe gets a job that it can start, if there is one.
   claim if result is some(choice) {
-    0 <= choice.chosen < @queue.size and @can_start(lathe, choice.chosen)
+    0 <= choice.chosen < @queue.size and @can_start(station, choice.chosen)
   }
 
   claim if result is none {
-    every at in 0..@queue.size { not @can_start(lathe, at) }
+    every at in 0..@queue.size { not @can_start(station, at) }
   }
 
   // If it can start a job that's due, it gets the oldest of those. Otherwise it gets the one with
   // the fewest changes.
   claim if result is some(choice) {
     every at in 0..@queue.size {
-      if @can_start(lathe, at) { @goes_before(choice.chosen, at, mounted) }
+      if @can_start(station, at) { @goes_before(choice.chosen, at, mounted) }
     }
   }
 
@@ -35,13 +38,13 @@ pub fn Floor.choose(self, lathe: Lathe, mounted: Set<Tool>) -> Choice? {
   claim if result is some(choice) { choice.passed_over.all_distinct(at => at) }
   claim if result is some(choice) {
     every at in 0..choice.chosen {
-      if @loses_to(lathe, at, choice.chosen) { choice.passed_over.has(at) }
+      if @loses_to(station, at, choice.chosen) { choice.passed_over.has(at) }
     }
   }
 
   claim if result is some(choice) {
     every at in choice.passed_over {
-      0 <= at < choice.chosen and @loses_to(lathe, at, choice.chosen) and not at_limit(@queue[at])
+      0 <= at < choice.chosen and @loses_to(station, at, choice.chosen) and not at_limit(@queue[at])
     }
   }
 
@@ -55,19 +58,19 @@ pub fn Floor.choose(self, lathe: Lathe, mounted: Set<Tool>) -> Choice? {
   }
 
   claim every at, job in @queue {
-    if at_limit(job) and is_open_to(lathe, job) and not job.needs.tools.has_any(@shared_tools) {
+    if at_limit(job) and is_open_to(station, job) and not job.needs.tools.has_any(@shared_tools) {
       result is some(choice) and choice.chosen <= at
     }
   }
 
-  is_capable = @capabilities(lathe)
+  is_capable = @capabilities(station)
   chosen = try @best_job(is_capable, mounted)
   taken = @queue[chosen].needs.tools.intersection(@shared_tools)
   var passed_over = List<Int>()
   for at in 0..chosen {
     invariant passed_over.all_distinct(older => older)
     invariant every older in passed_over {
-      0 <= older < at and @loses_to(lathe, older, chosen) and not at_limit(@queue[older])
+      0 <= older < at and @loses_to(station, older, chosen) and not at_limit(@queue[older])
     }
 
     job = @queue[at]
@@ -80,16 +83,16 @@ pub fn Floor.choose(self, lathe: Lathe, mounted: Set<Tool>) -> Choice? {
 
 // Says of each queued job whether the lathe could start it now. A job that's due reserves its
 // shared tools, or younger jobs could keep them busy forever.
-fn Floor.capabilities(self, lathe: Lathe) -> List<Bool> {
+fn Floor.capabilities(self, station: Station) -> List<Bool> {
   claim result.size == @queue.size
-  claim every at in 0..@queue.size { result[at] == @can_start(lathe, at) }
+  claim every at in 0..@queue.size { result[at] == @can_start(station, at) }
 
   var is_capable = List<Bool>(), unavailable = @tools_in_use.intersection(@shared_tools)
   for at, job in @queue {
-    invariant every i in 0..at { is_capable[i] == @can_start(lathe, i) }
+    invariant every i in 0..at { is_capable[i] == @can_start(station, i) }
     invariant every tool: Tool { unavailable.has(tool) == @is_unavailable(tool, at) }
 
-    is_capable.push(may_take(lathe, job) and not job.needs.tools.has_any(unavailable))
+    is_capable.push(may_take(station, job) and not job.needs.tools.has_any(unavailable))
     if job.is_due() and @has_lathe_for(job) {
       unavailable.add_all(job.needs.tools.intersection(@shared_tools))
     }
@@ -98,10 +101,13 @@ fn Floor.capabilities(self, lathe: Lathe) -> List<Bool> {
   is_capable
 }
 
-fn may_take(lathe: Lathe, job: Job) -> Bool { job.hold is none and lathe.fits(job.needs) }
+fn may_take(station: Station, job: Job) -> Bool {
+  job.hold is none and station.lathe.fits(job.needs) and not job.declines.has(station.name)
+}
 
-// A job has no lathe while it's held, and can be left with none if one is retired or changed.
-fn Floor.has_lathe_for(self, job: Job) -> Bool { @lathes.any(lathe => may_take(lathe, job)) }
+// A job has no lathe while it's held, and can be left with none if one declines it, or is retired
+// or changed.
+fn Floor.has_lathe_for(self, job: Job) -> Bool { @stations.any(station => may_take(station, job)) }
 
 fn Floor.best_job(self, is_capable: [Bool], mounted: Set<Tool>) -> Int? {
   require is_capable.size == @queue.size
@@ -134,11 +140,16 @@ fn Floor.rank(self, job: Job, mounted: Set<Tool>) -> Int {
 // Returns the needs of each queued job that the lathe may take, in the order that it would pick
 // them after `current` if it never ran out of positions. It's only a guess, since other lathes take
 // jobs too.
-pub fn Floor.forecast(self, lathe: Lathe, mounted: Set<Tool>, current: Job) -> List<Frozen<Needs>> {
+pub fn Floor.forecast(
+  self,
+  station: Station,
+  mounted: Set<Tool>,
+  current: Job,
+) -> List<Frozen<Needs>> {
   at_hand = mounted.difference(@shared_tools).union(current.needs.tools)
   var ranked = List<(Int, Int)>()
   for at, job in @queue {
-    if may_take(lathe, job) { ranked.push((@rank(job, at_hand), at)) }
+    if may_take(station, job) { ranked.push((@rank(job, at_hand), at)) }
   }
 
   ranked.sorted().map(((_, at)) => @queue[at].needs)
@@ -155,10 +166,12 @@ pub spec fn can_make(lathe: Lathe, job: Job) -> Bool {
     and lathe.materials.has(job.needs.material)
 }
 
-pub spec fn is_open_to(lathe: Lathe, job: Job) -> Bool { can_make(lathe, job) and job.hold is none }
+pub spec fn is_open_to(station: Station, job: Job) -> Bool {
+  can_make(station.lathe, job) and job.hold is none and not job.declines.has(station.name)
+}
 
 pub spec fn Floor.can_be_made(self, job: Job) -> Bool {
-  any lathe in @lathes { is_open_to(lathe, job) }
+  any station in @stations { is_open_to(station, job) }
 }
 
 pub spec fn Floor.reserves(self, job: Job, tool: Tool) -> Bool {
@@ -170,8 +183,8 @@ spec fn Floor.is_unavailable(self, tool: Tool, at: Int) -> Bool {
     and (@tools_in_use.has(tool) or any older in 0..at { @reserves(@queue[older], tool) })
 }
 
-pub spec fn Floor.can_start(self, lathe: Lathe, at: Int) -> Bool {
-  is_open_to(lathe, @queue[at])
+pub spec fn Floor.can_start(self, station: Station, at: Int) -> Bool {
+  is_open_to(station, @queue[at])
     and every tool in @queue[at].needs.tools { not @is_unavailable(tool, at) }
 }
 
@@ -185,12 +198,12 @@ pub spec fn Floor.goes_before(self, first: Int, other: Int, mounted: Set<Tool>) 
 }
 
 // Whether the chosen job takes a lathe or a shared tool that an older one could have had.
-spec fn Floor.loses_to(self, lathe: Lathe, older: Int, chosen: Int) -> Bool {
+spec fn Floor.loses_to(self, station: Station, older: Int, chosen: Int) -> Bool {
   wants_same_tool = any tool in @queue[older].needs.tools {
     @shared_tools.has(tool) and @queue[chosen].needs.tools.has(tool)
   }
 
-  @can_start(lathe, older) or (wants_same_tool and @can_be_made(@queue[older]))
+  @can_start(station, older) or (wants_same_tool and @can_be_made(@queue[older]))
 }
 
 spec fn Floor.rank_of(self, job: Job, mounted: Set<Tool>) -> Int {

@@ -20,11 +20,14 @@ data Order {
   hold: Text? = none,
 }
 
+data Decline { job: Text, lathe: Text, reason: Text }
+
 data Model {
   machines: List<Machine> = [],
   orders: List<Order> = [],  // queued or assigned, oldest first
   finished: List<Order> = [],
   given_out: List<Text> = [],  // the job of each assignment that has been made, in order
+  declines: List<Decline> = [],
   shared_tools: List<Text> = [],
   last_seen: Map<Text, Text> = Map(),  // the lathe that each shared tool was left on
 }
@@ -47,8 +50,13 @@ fn Model.number_of(self, job: Str) -> Int {
 
 fn Model.queued(self) -> List<Order> { @orders.filter(order => order.lathe is none) }
 
+fn Model.counts_as_fitting(self, machine: Machine, order: Order) -> Bool {
+  machine.fits(order)
+    and not @declines.any(decline => decline.job == order.name and decline.lathe == machine.name)
+}
+
 fn Model.has_machine_for(self, order: Order) -> Bool {
-  @machines.any(machine => machine.fits(order))
+  @machines.any(machine => @counts_as_fitting(machine, order))
 }
 
 fn Model.set_lathe(edit self, machine: Machine) -> Text {
@@ -62,6 +70,7 @@ fn Model.retire(edit self, lathe: Str) -> Text {
   at = @machines.find_where(machine => machine.name == lathe) else return "ERR no_such_lathe"
   if @order_on(lathe) is not none { return "ERR lathe_busy" }
   _ = @machines.remove(at)
+  @declines.retain(decline => decline.lathe != lathe)
   "OK 0"
 }
 
@@ -91,6 +100,7 @@ fn Model.cancel(edit self, job: Str) -> Text {
   at = @orders.find_where(order => order.name == job) else return "ERR no_such_job"
   if @orders[at].lathe is not none { return "ERR not_queued" }
   _ = @orders.remove(at)
+  @declines.retain(decline => decline.job != job)
   "OK 0"
 }
 
@@ -103,6 +113,20 @@ fn Model.hold(edit self, job: Str, reason: Text?) -> Text {
     return "OK 1\nASSIGNED {lathe} {@number_of(job)}"
   }
 
+  "OK 0"
+}
+
+fn Model.decline(edit self, lathe: Text, job: Str, reason: Text) -> Text {
+  reply = @end(lathe, "RETURN", job, none)
+  if reply == "OK 0" { @declines.push(Decline { job, lathe, reason }) }
+  reply
+}
+
+fn Model.lift_decline(edit self, job: Str, lathe: Str) -> Text {
+  if @finished.any(order => order.name == job) { return "ERR not_queued" }
+  if not @orders.any(order => order.name == job) { return "ERR no_such_job" }
+  if not @machines.any(machine => machine.name == lathe) { return "ERR no_such_lathe" }
+  @declines.retain(decline => decline.job != job or decline.lathe != lathe)
   "OK 0"
 }
 
@@ -121,6 +145,7 @@ fn Model.end(edit self, terminal: Text?, command: Str, job: Str, number: Int?) -
   if command == "DONE" {
     order = @orders.remove(at)
     @see(lathe, order.tools)
+    @declines.retain(decline => decline.job != job)
     @finished.push(Order { ..order, hold: none })
   } else {
     @orders[at].lathe = none
@@ -160,7 +185,7 @@ fn Model.can_start(self, machine: Machine, at: Int) -> Bool {
   order = @orders[at]
   order.lathe is none
     and order.hold is none
-    and machine.fits(order)
+    and @counts_as_fitting(machine, order)
     and not @orders.any(other => other.lathe is not none and @compete(order, other))
     and not @orders[..at].any(older => older.is_due() and @waits_behind(older, order))
 }
@@ -188,7 +213,7 @@ fn Model.turret_for(self, machine: Machine, mounted: [Text], order: Order) -> Li
   spare = mounted.filter(tool => not @shared_tools.has(tool) and not order.tools.has(tool)).sorted()
   at_hand = spare + order.tools
   later = @queued()
-    .filter(other => other.hold is none and machine.fits(other))
+    .filter(other => other.hold is none and @counts_as_fitting(machine, other))
     .sorted_by(other => if other.is_due() { -1 } else { @changes(other, at_hand) })
 
   var turret = copy order.tools
@@ -230,6 +255,10 @@ fn Model.details(self, job: Str) -> Text {
 
   var lines: List<Text> = ["{order.line()} {order.tools.sorted().join(",")} {status}"]
   if order.hold is some(reason) { lines.push("HELD {reason}") }
+  for decline in @declines.sorted_by(other => other.lathe) {
+    if decline.job == job { lines.push("DECLINED {decline.lathe} {decline.reason}") }
+  }
+
   listing(lines)
 }
 
@@ -386,9 +415,15 @@ fn Day.take_unusual_step(edit self) {
 fn Day.take_step_aside(edit self) {
   job = @some_job()
   reason = @one_of(["NO_BAR", "CHATTER"])
-  match @rng.below(3) {
-    0 => @check(none, "HOLD {job} {reason}", @model.hold(job, reason))
-    else => @check(none, "RELEASE {job}", @model.hold(job, none))
+  lathe = @one_of(lathe_names)
+  match @rng.below(12) {
+    0..=1 => @check(none, "HOLD {job} {reason}", @model.hold(job, reason))
+    2..=4 => @check(none, "RELEASE {job}", @model.hold(job, none))
+    5..=7 => @check(none, "RELEASE {job} {lathe}", @model.lift_decline(job, lathe))
+    8 => @check(lathe, "DECLINE {job} {reason}", @model.decline(lathe, job, reason))
+    else => if @model.order_on(lathe) is some(own) {
+      @check(lathe, "DECLINE {own.name} {reason}", @model.decline(lathe, own.name, reason))
+    }
   }
 
   @check(none, "JOB {job}", @model.details(job))

@@ -23,6 +23,8 @@ pub type Command =
   | cancel(job: JobName)
   | hold(job: JobName, reason: Reason)
   | lift_hold(job: JobName)
+  | decline(job: JobName, reason: Reason)
+  | lift_decline(job: JobName, lathe: LatheName)
   | next(mounted: Set<Tool>)
   | confirm(job: JobName, which: AssignmentRef)
   | hand_back(job: JobName, which: AssignmentRef)
@@ -66,6 +68,8 @@ pub fn parse(terminal: LatheName?, line: [u8]) -> Request {
     ["CANCEL", job] => :command(:cancel(parse_name(job)))
     ["HOLD", job, reason] => :command(:hold(parse_name(job), parse_name(reason)))
     ["RELEASE", job] => :command(:lift_hold(parse_name(job)))
+    ["DECLINE", job, reason] => :command(:decline(parse_name(job), parse_name(reason)))
+    ["RELEASE", job, lathe] => :command(:lift_decline(parse_name(job), parse_name(lathe)))
     ["NEXT", "-"] => :command(:next(Set()))
     ["NEXT", mounted] => :command(:next(parse_names(mounted, shop.max_positions)))
     ["DONE", job] if terminal is some(lathe) =>
@@ -87,7 +91,7 @@ pub fn parse(terminal: LatheName?, line: [u8]) -> Request {
 
 fn is_command(word: Str) -> Bool {
   word is "LATHE" | "RETIRE" | "SHARE" | "UNSHARE" | "ADD" | "CANCEL" | "NEXT" | "DONE" | "RETURN"
-    | "HOLD" | "RELEASE" | "LATHES" | "TOOLS" | "QUEUE" | "JOB"
+    | "HOLD" | "DECLINE" | "RELEASE" | "LATHES" | "TOOLS" | "QUEUE" | "JOB"
 }
 
 fn parse_lathe(positions: Str, max_diameter: Str, materials: Str) -> Lathe {

@@ -48,6 +48,7 @@ pub data Job {
   assignment: Size = 0,
 
   hold: Reason? = none,  // why a planner has set it aside
+  declines: Map<LatheName, Reason> = Map(),
 } where skips <= skip_limit
 
 // A job that's due may not be passed over again.

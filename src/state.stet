@@ -4,7 +4,7 @@ part state_terms, proofs/state
 
 import server/saved_state
 import server/store
-import ./dispatch { Choice, Floor }
+import ./dispatch { Choice, Floor, Station }
 import ./rejection { Rejection }
 import ./setup { Setup }
 import ./shop { AssignmentRef, Job, JobName, Lathe, LatheName, Needs, Reason, Status, Tool }
@@ -12,6 +12,7 @@ import ./shop { AssignmentRef, Job, JobName, Lathe, LatheName, Needs, Reason, St
 const max_lathes = 200
 const max_queued_jobs = 5_000
 const max_shared_tools = 1_000
+const max_declines_per_lathe = 100
 
 // A shared tool stays in its lathe after a job ends, so the next operator has to be told where it
 // is. This is only a hint, and doesn't decide who may use the tool.
@@ -176,6 +177,7 @@ pub fn State.retire_lathe(edit self, name: LatheName) {
   if not @lathes.has(name) { fail Rejection.no_such_lathe }
   if @job_on(name) is not none { fail Rejection.lathe_busy }
   @lathes.remove(name)
+  for job in @jobs_declined_by(name) { @drop_decline(job, name) }
 }
 
 // ## Shared tools
@@ -303,7 +305,7 @@ fn State.floor(self) -> Floor {
 
   Floor {
     queue: @queue().map(((_, job)) => job),
-    lathes: @lathes.all().values(),
+    stations: @lathes.all().to_list().map(((name, lathe)) => Station { name, lathe }),
     shared_tools: Set.of(@shared_tools.all().keys()),
     tools_in_use: @tools_in_use(),
   }
@@ -319,7 +321,11 @@ pub fn State.next_work(edit self, lathe_name: LatheName, mounted: Set<Tool>) -> 
   // What's saved is the picker's choice, unless the lathe already had a job.
   claim if succeeds and asker is some(known) {
     if before.is_idle(lathe_name) {
-      @saves_choice(before, before.floor().choose(known, mounted), lathe_name)
+      @saves_choice(
+        before,
+        before.floor().choose(Station { name: lathe_name, lathe: known }, mounted),
+        lathe_name,
+      )
     } else {
       identical(@jobs, before.jobs)
     }
@@ -337,7 +343,7 @@ pub fn State.next_work(edit self, lathe_name: LatheName, mounted: Set<Tool>) -> 
   // Whatever the picker says, an idle lathe never leaves a job that it could start for nothing, or
   // for one that should have waited.
   claim if succeeds and asker is some(known) and before.is_idle(lathe_name) {
-    @is_fair_since(before, lathe_name, known, mounted)
+    @is_fair_since(before, Station { name: lathe_name, lathe: known }, mounted)
   }
 
   // After the swaps the tools fit, the job has all of its own, and no other shared tool is left in.
@@ -361,36 +367,38 @@ pub fn State.next_work(edit self, lathe_name: LatheName, mounted: Set<Tool>) -> 
 
   lathe = @lathes.get(lathe_name) else fail Rejection.no_such_lathe
   if mounted.size > lathe.positions { fail Rejection.too_many_tools }
-  if @job_on(lathe_name) is none { @assign_job(lathe_name, lathe, mounted) }
+  station = Station { name: lathe_name, lathe }
+  if @job_on(lathe_name) is none { @assign_job(station, mounted) }
   @record_sighting(lathe_name, mounted)
 
   (name, job) = try @job_on(lathe_name)
   floor = @floor()
-  upcoming = floor.forecast(lathe, mounted, job)
+  upcoming = floor.forecast(station, mounted, job)
   changes = setup.plan(lathe.positions, mounted, job.needs.tools, floor.shared_tools, upcoming)
   proof same_changes(before, floor.shared_tools, job, mounted)
   Work { name, job, setup: changes, fetch_from: @find_elsewhere(changes.load, lathe_name) }
 }
 
-fn State.assign_job(edit self, lathe_name: LatheName, lathe: Lathe, mounted: Set<Tool>) {
-  proved require identical(@lathes.row(lathe_name), some(lathe)) and @is_idle(lathe_name)
+fn State.assign_job(edit self, station: Station, mounted: Set<Tool>) {
+  proved require identical(@lathes.row(station.name), some(station.lathe))
+    and @is_idle(station.name)
   claim if (old self).shares_safely() { @shares_safely() }
   claim if (old self).assignments_fit() { @assignments_fit() }
   claim identical(self, State { ..old self, jobs: @jobs, assignments: @assignments })
-  claim @only_dispatches_since(old self, lathe_name)
-  claim @counts_assignment_since(old self, lathe_name)
-  claim @saves_choice(old self, (old self).floor().choose(lathe, mounted), lathe_name)
-  claim @is_fair_since(old self, lathe_name, lathe, mounted)
+  claim @only_dispatches_since(old self, station.name)
+  claim @counts_assignment_since(old self, station.name)
+  claim @saves_choice(old self, (old self).floor().choose(station, mounted), station.name)
+  claim @is_fair_since(old self, station, mounted)
 
-  picked = @floor().choose(lathe, mounted)
+  picked = @floor().choose(station, mounted)
   spec floor = @floor()
   spec listed = @queue()
   prove every rival: JobName {
-    if @jobs.row(rival) is some(waiting) and @could_start(lathe, rival) {
+    if @jobs.row(rival) is some(waiting) and @could_start(station, rival) {
       picked is some(choice) and @may_go_before(listed[choice.chosen].1, waiting, mounted)
     }
   } by {
-    choice_is_fair(self, listed, floor, lathe, mounted, picked?.chosen, rival)
+    choice_is_fair(self, listed, floor, station, mounted, picked?.chosen, rival)
   }
 
   choice = picked else return
@@ -404,7 +412,7 @@ fn State.assign_job(edit self, lathe_name: LatheName, lathe: Lathe, mounted: Set
 
   @count_skips(Set.of(choice.passed_over.map(at => queue[at].0)))
   @assignments += 1
-  @jobs.put(name, Job { ..job, status: :assigned(lathe_name), assignment: @assignments })
+  @jobs.put(name, Job { ..job, status: :assigned(station.name), assignment: @assignments })
 }
 
 fn State.count_skips(edit self, names: Set<JobName>) {
@@ -426,7 +434,7 @@ pub fn State.confirm(edit self, name: JobName, which: AssignmentRef) {
   match job.status {
     :assigned(lathe) if which.matches(lathe, job.assignment) => {
       @jobs.remove(name)
-      @done_jobs.insert(name, Job { ..job, status: :done(lathe), hold: none })
+      @done_jobs.insert(name, Job { ..job, status: :done(lathe), hold: none, declines: Map() })
       @record_sighting(lathe, job.needs.tools)
     }
     :done(lathe) if which is :numbered(_) or which == :on_lathe(lathe) => {}
@@ -448,6 +456,28 @@ pub fn State.hand_back(edit self, name: JobName, which: AssignmentRef) {
 pub fn State.set_hold(edit self, name: JobName, hold: Reason?) {
   job = @unfinished_job(name)
   @jobs.put(name, Job { ..job, hold })
+}
+
+// Hands back the lathe's job, which it then isn't given again.
+pub fn State.decline(edit self, name: JobName, lathe: LatheName, reason: Reason) {
+  if @job(name).status != :assigned(lathe) { fail Rejection.not_assigned }
+  if @jobs_declined_by(lathe).size >= max_declines_per_lathe { fail Rejection.full }
+  @hand_back(name, :on_lathe(lathe))
+  _ = @jobs.update(name, job => { job.declines[lathe] = reason })
+}
+
+pub fn State.lift_decline(edit self, name: JobName, lathe: LatheName) {
+  _ = @unfinished_job(name)
+  if not @lathes.has(lathe) { fail Rejection.no_such_lathe }
+  @drop_decline(name, lathe)
+}
+
+fn State.drop_decline(edit self, name: JobName, lathe: LatheName) {
+  _ = @jobs.update(name, job => { job.declines.swap_remove(lathe) })
+}
+
+fn State.jobs_declined_by(self, lathe: LatheName) -> List<JobName> {
+  @jobs.all().keys().filter(name => @jobs.read(name, job => job.declines.has(lathe)) == true)
 }
 
 fn State.unfinished_job(self, name: JobName) -> Job {

@@ -23,7 +23,7 @@ pub spec fn State.is_idle(self, lathe: LatheName) -> Bool {
 
 spec fn State.can_be_made(self, job: Job) -> Bool {
   any name: LatheName {
-    @lathes.row(name) is some(lathe) and dispatch.is_open_to(lathe, job)
+    @lathes.row(name) is some(lathe) and dispatch.is_open_to(Station { name, lathe }, job)
   }
 }
 
@@ -48,9 +48,9 @@ spec fn State.reserves(self, name: JobName, tool: Tool, arrival: Int) -> Bool {
 }
 
 // The job is queued, it's open to the lathe, and no other job has or reserves its shared tools.
-spec fn State.could_start(self, lathe: Lathe, name: JobName) -> Bool {
+spec fn State.could_start(self, station: Station, name: JobName) -> Bool {
   job = @jobs.row(name) else return false
-  job.status is :queued and dispatch.is_open_to(lathe, job) and every tool in job.needs.tools {
+  job.status is :queued and dispatch.is_open_to(station, job) and every tool in job.needs.tools {
     is_reserved = any other: JobName { other != name and @reserves(other, tool, job.arrival) }
     not (@is_shared(tool) and (@is_in_use(tool) or is_reserved))
   }
@@ -148,6 +148,7 @@ spec fn only_skipped(was: Job?, now: Job?, is_passed_over: Bool) -> Bool {
     and later.status == earlier.status
     and later.assignment == earlier.assignment
     and later.hold == earlier.hold
+    and identical(later.declines, earlier.declines)
     and later.skips == earlier.skips + if is_passed_over { 1 } else { 0 }
 }
 
@@ -191,17 +192,11 @@ spec fn State.saves_choice(self, before: State, picked: Choice?, lathe: LatheNam
 }
 
 // If there was a job that the lathe could start, it now has that one, or one that may go before it.
-spec fn State.is_fair_since(
-  self,
-  before: State,
-  lathe_name: LatheName,
-  lathe: Lathe,
-  mounted: Set<Tool>,
-) -> Bool {
+spec fn State.is_fair_since(self, before: State, station: Station, mounted: Set<Tool>) -> Bool {
   every rival: JobName {
-    if before.jobs.row(rival) is some(waiting) and before.could_start(lathe, rival) {
-      not @is_idle(lathe_name) and every name: JobName {
-        if @jobs.row(name) is some(job) and @is_on(name, lathe_name) {
+    if before.jobs.row(rival) is some(waiting) and before.could_start(station, rival) {
+      not @is_idle(station.name) and every name: JobName {
+        if @jobs.row(name) is some(job) and @is_on(name, station.name) {
           before.may_go_before(job, waiting, mounted)
         }
       }

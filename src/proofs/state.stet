@@ -5,7 +5,7 @@ proof fn choice_is_fair(
   state: State,
   queue: [(JobName, Job)],
   floor: Floor,
-  lathe: Lathe,
+  station: Station,
   mounted: Set<Tool>,
   chosen: Int?,
   rival: JobName,
@@ -13,18 +13,18 @@ proof fn choice_is_fair(
   require state.is_listed_by(queue), state.is_shown_by(floor, queue)
   require if chosen is some(place) { 0 <= place < queue.size }
   require every at in 0..queue.size {
-    if floor.can_start(lathe, at) {
+    if floor.can_start(station, at) {
       chosen is some(place) and floor.goes_before(place, at, mounted)
     }
   }
 
-  claim if state.jobs.row(rival) is some(waiting) and state.could_start(lathe, rival) {
+  claim if state.jobs.row(rival) is some(waiting) and state.could_start(station, rival) {
     chosen is some(place) and state.may_go_before(queue[place].1, waiting, mounted)
   }
 
-  if not state.could_start(lathe, rival) { return }
+  if not state.could_start(station, rival) { return }
   if queue.find_where(entry => entry.0 == rival) is some(at) {
-    picker_can_start(state, queue, floor, lathe, at)
+    picker_can_start(state, queue, floor, station, at)
 
     // Both jobs' changes are counted as the picker counts them.
     same_changes(state, floor.shared_tools, queue[at].1, mounted)
@@ -38,13 +38,13 @@ proof fn picker_can_start(
   state: State,
   queue: [(JobName, Job)],
   floor: Floor,
-  lathe: Lathe,
+  station: Station,
   at: Int,
 ) {
   require state.is_listed_by(queue), state.is_shown_by(floor, queue)
-  require 0 <= at < queue.size, state.could_start(lathe, queue[at].0)
+  require 0 <= at < queue.size, state.could_start(station, queue[at].0)
   require every older in 0..at { queue[older].0 != queue[at].0 }
-  claim floor.can_start(lathe, at)
+  claim floor.can_start(station, at)
 
   // A reservation that the picker sees is also a saved job's, and `could_start` rules it out.
   prove every older in 0..at {
