@@ -197,6 +197,7 @@ pub fn answer(state: State, query: Query) -> Text {
       .map(row => replies.lathe_line(row.key(), row.value(), state.job_on(row.key())?.0))
     :tools => state.shared_tools.all().map(row => replies.tool_line(row.key(), row.value()))
     :queue => state.queue().map(((name, job)) => replies.job_line(name, job))
+    :blocked => state.blocked_jobs().map(((name, obstacle)) => replies.blocked_line(name, obstacle))
     :job(name) => replies.job_lines(name, state.job(name))
   }
 

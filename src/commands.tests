@@ -309,6 +309,7 @@ test "no request needs room for another copy of the queued jobs' tools" {
     ("L2", "DECLINE HELD WHY"),
     (none, "RELEASE J0 L1"),
     (none, "QUEUE"),
+    (none, "BLOCKED"),
     (none, "JOB J0"),
     (none, "LATHES"),
     (none, "TOOLS"),

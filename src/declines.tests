@@ -25,6 +25,7 @@ test "a lathe that has declined a job only costs it a skip by taking its shared 
   // A is now due, and L2 could run it.
   expect plan(edit shop, "ADD D 9 STEEL X") == "OK 0"
   expect ask(edit shop, "L1", "NEXT X") == "OK 0"
+  expect plan(edit shop, "BLOCKED") == "OK 1\nD RESERVED X A"
   expect plan(edit shop, "RELEASE A L1") == "OK 0"
   expect ask(edit shop, "L1", "NEXT X") == "OK 1\nRUN A 9 STEEL 1/1"
 }

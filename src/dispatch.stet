@@ -107,7 +107,9 @@ fn may_take(station: Station, job: Job) -> Bool {
 
 // A job has no lathe while it's held, and can be left with none if one declines it, or is retired
 // or changed.
-fn Floor.has_lathe_for(self, job: Job) -> Bool { @stations.any(station => may_take(station, job)) }
+pub fn Floor.has_lathe_for(self, job: Job) -> Bool {
+  @stations.any(station => may_take(station, job))
+}
 
 fn Floor.best_job(self, is_capable: [Bool], mounted: Set<Tool>) -> Int? {
   require is_capable.size == @queue.size

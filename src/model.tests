@@ -262,6 +262,38 @@ fn Model.details(self, job: Str) -> Text {
   listing(lines)
 }
 
+fn Model.obstacle(self, order: Order, older: [Order]) -> Text? {
+  if order.hold is some(reason) { return "HELD {reason}" }
+  if not @machines.any(machine => machine.fits(order)) { return "NO_LATHE" }
+  if not @has_machine_for(order) { return "DECLINED" }
+
+  tools = @shared_tools.sorted().filter(tool => order.tools.has(tool))
+  for tool in tools {
+    for other in @orders {
+      if other.lathe is some(lathe) and other.tools.has(tool) { return "IN_USE {tool} {lathe}" }
+    }
+  }
+
+  for tool in tools {
+    for other in older {
+      is_reserving = other.is_due() and @waits_behind(other, order)
+      if is_reserving and other.tools.has(tool) { return "RESERVED {tool} {other.name}" }
+    }
+  }
+
+  none
+}
+
+fn Model.blocked(self) -> Text {
+  queue = @queued()
+  var lines = List<Text>()
+  for at, order in queue {
+    if @obstacle(order, queue[..at]) is some(words) { lines.push("{order.name} {words}") }
+  }
+
+  listing(lines)
+}
+
 fn Machine.line(self) -> Text { "{@name} {@positions} {@diameter} {@materials.join(",")}" }
 
 // ## A day's work
@@ -305,6 +337,7 @@ fn Day.compare_lists(edit self) {
   @check(none, "LATHES", listing(lathes.sorted()))
   @check(none, "TOOLS", listing(tools.sorted()))
   @check(none, "QUEUE", listing(@model.queued().map(order => order.line())))
+  @check(none, "BLOCKED", @model.blocked())
 }
 
 fn Day.one_of(edit self, names: [Text]) -> Text { names[@rng.below(names.size)] }

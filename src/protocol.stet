@@ -12,7 +12,7 @@ pub type SignIn = planner(token: Text) | terminal(token: Text)
 
 pub type Request = query(Query) | command(Command)
 
-pub type Query = lathes | tools | queue | job(JobName)
+pub type Query = lathes | tools | queue | blocked | job(JobName)
 
 pub type Command =
   | set_lathe(name: LatheName, lathe: Lathe)
@@ -83,6 +83,7 @@ pub fn parse(terminal: LatheName?, line: [u8]) -> Request {
     ["LATHES"] => :query(:lathes)
     ["TOOLS"] => :query(:tools)
     ["QUEUE"] => :query(:queue)
+    ["BLOCKED"] => :query(:blocked)
     ["JOB", job] => :query(:job(parse_name(job)))
     [word, ..] if is_command(word) => fail Rejection.bad_arguments
     else => fail Rejection.unknown_command
@@ -91,7 +92,7 @@ pub fn parse(terminal: LatheName?, line: [u8]) -> Request {
 
 fn is_command(word: Str) -> Bool {
   word is "LATHE" | "RETIRE" | "SHARE" | "UNSHARE" | "ADD" | "CANCEL" | "NEXT" | "DONE" | "RETURN"
-    | "HOLD" | "DECLINE" | "RELEASE" | "LATHES" | "TOOLS" | "QUEUE" | "JOB"
+    | "HOLD" | "DECLINE" | "RELEASE" | "LATHES" | "TOOLS" | "QUEUE" | "BLOCKED" | "JOB"
 }
 
 fn parse_lathe(positions: Str, max_diameter: Str, materials: Str) -> Lathe {

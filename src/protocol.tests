@@ -2,6 +2,7 @@ expect parse(none, "  retire \t l1 ") == :command(:retire("L1"))
 expect parse(none, "") fails :unknown_command
 expect parse(none, [0xff]) fails :unknown_command
 expect parse(none, "RETIRE") fails :bad_arguments
+expect parse(none, "BLOCKED A") fails :bad_arguments
 
 test "a bad name is refused" {
   name = each("-", "-A", "A,B", "DRÉH", "A".repeat(33))

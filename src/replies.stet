@@ -1,4 +1,5 @@
 // Writes replies. One that succeeds begins "OK n", where n is the number of lines that follow.
+import ./blocked { Obstacle }
 import ./rejection { Rejection }
 import ./setup { Setup }
 import ./shop { Diameter, Job, JobName, Lathe, LatheName, Name, Tool }
@@ -49,6 +50,16 @@ fn job_details(name: JobName, job: Job) -> Text {
   }
 
   "{job_line(name, job)} {names_word(job.needs.tools)} {status}"
+}
+
+pub fn blocked_line(name: JobName, obstacle: Obstacle) -> Text {
+  match obstacle {
+    :held(reason) => "{name} HELD {reason}"
+    :no_lathe => "{name} NO_LATHE"
+    :declined => "{name} DECLINED"
+    :in_use(tool, lathe) => "{name} IN_USE {tool} {lathe}"
+    :reserved(tool, older) => "{name} RESERVED {tool} {older}"
+  }
 }
 
 // A planner who holds a job is told if a lathe already has it.

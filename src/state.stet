@@ -4,6 +4,7 @@ part state_terms, proofs/state
 
 import server/saved_state
 import server/store
+import ./blocked { Obstacle }
 import ./dispatch { Choice, Floor, Station }
 import ./rejection { Rejection }
 import ./setup { Setup }
@@ -484,4 +485,30 @@ fn State.unfinished_job(self, name: JobName) -> Job {
   job = @job(name)
   if job.status is :done(_) { fail Rejection.not_queued }
   job
+}
+
+// ## What's blocked
+
+// Returns the queued jobs that no lathe could start, oldest first.
+pub fn State.blocked_jobs(self) -> List<(JobName, Obstacle)> {
+  names = @queue().map(((name, _)) => name)
+  obstacles = blocked.obstacles(@floor(), names, @shared_tool_users())
+  var listed = List<(JobName, Obstacle)>()
+  for at, name in names {
+    if obstacles[at] is some(obstacle) { listed.push((name, obstacle)) }
+  }
+
+  listed
+}
+
+fn State.shared_tool_users(self) -> Map<Tool, LatheName> {
+  var users = Map<Tool, LatheName>()
+  for job in @assigned_jobs() {
+    :assigned(lathe) = job.status else panic("only an assigned job is found by its lathe")
+    for tool in job.needs.tools {
+      if @shared_tools.has(tool) { users[tool] = lathe }
+    }
+  }
+
+  users
 }

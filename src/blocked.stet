@@ -1,0 +1,52 @@
+// Works out why a queued job couldn't be started, even if every lathe were idle.
+import ./dispatch { Floor }
+import ./shop { Job, JobName, LatheName, Name, Reason, Tool }
+
+pub type Obstacle =
+  | held(Reason)
+  | no_lathe
+  | declined
+  | in_use(tool: Tool, lathe: LatheName)
+  | reserved(tool: Tool, older: JobName)
+
+// Returns the obstacle of each job in the floor's queue. `names` has those jobs' names, and `users`
+// has the lathe of each shared tool that's in use.
+pub fn obstacles(floor: Floor, names: [JobName], users: Map<Tool, LatheName>) -> List<Obstacle?> {
+  require names.size == floor.queue.size
+
+  var found = List<Obstacle?>(), reservers = Map<Tool, JobName>()
+  for at, job in floor.queue {
+    found.push(first_obstacle(floor, job, users, reservers))
+    if job.is_due() and floor.has_lathe_for(job) {
+      reserve(edit reservers, job.needs.tools.intersection(floor.shared_tools), names[at])
+    }
+  }
+
+  found
+}
+
+// A tool stays with the first job that reserves it.
+fn reserve(edit reservers: Map<Tool, JobName>, tools: Set<Tool>, name: JobName) {
+  for tool in tools {
+    if not reservers.has(tool) { reservers[tool] = name }
+  }
+}
+
+fn first_obstacle(
+  floor: Floor,
+  job: Job,
+  users: Map<Tool, LatheName>,
+  reservers: Map<Tool, JobName>,
+) -> Obstacle? {
+  if job.hold is some(reason) { return :held(reason) }
+  if not floor.stations.any(station => station.lathe.fits(job.needs)) { return :no_lathe }
+  if not floor.has_lathe_for(job) { return :declined }
+  if first_taken(job.needs.tools, users) is some(tool) { return :in_use(tool, users[tool]) }
+  tool = try first_taken(job.needs.tools, reservers)
+  :reserved(tool, reservers[tool])
+}
+
+// TOOLS lists tools by name, so this goes by name too.
+fn first_taken(tools: Set<Tool>, takers: Map<Tool, Name>) -> Tool? {
+  tools.keys().filter(tool => takers.has(tool)).min()
+}
