@@ -356,3 +356,78 @@ test "of planners who hand back a job at once, one does, and a lathe that takes 
     expect status_of_a("ann") == if work == run_a { "ASSIGNED L2 2" } else { "QUEUED" }
   })
 }
+
+// ## Holds and declines
+
+// Afterwards the planner is on the connection "after".
+fn kill_and_start_again() {
+  for lathe in lathes { close(lathe) }
+  kill()
+  start([])
+  sign_in_planner("after")
+  for lathe in lathes { sign_in_terminal(lathe) }
+}
+
+test "a decline outlasts a kill and another lathe's assignment, and goes when the job is done" {
+  with_server(() => {
+    open_shop(["A 9 STEEL T 0", "B 9 STEEL U"])
+    expect send("L1", "NEXT T") == "OK 1\nRUN A 9 STEEL 0/0"
+    expect send("L1", "DECLINE A CHATTER") == "OK 0"
+    expect send("L1", "DECLINE A OTHER") == "ERR not_assigned"
+    kill_and_start_again()
+
+    expect send("L1", "NEXT T") == "OK 2\nRUN B 9 STEEL 0/3\nLOAD U"
+    expect send("after", "BLOCKED") == "OK 0"
+    expect send("L2", "NEXT T") == "OK 1\nRUN A 9 STEEL 0/0"
+    expect send("after", "JOB A") == "OK 2\nA 9 STEEL 0/0 T ASSIGNED L2 3\nDECLINED L1 CHATTER"
+    expect send("L2", "DONE A") == "OK 0"
+    expect send("after", "JOB A") == "OK 1\nA 9 STEEL 0/0 T DONE L2"
+  })
+}
+
+test "a hold outlasts a hand back and a kill, and goes when the job is canceled" {
+  with_server(() => {
+    open_shop(["A 9 STEEL T"])
+    expect send("L1", "NEXT T") == "OK 1\nRUN A 9 STEEL 0/3"
+    expect send("ann", "HOLD A DRAWING") == "OK 1\nASSIGNED L1 1"
+    expect send("ann", "BLOCKED") == "OK 0"
+    expect send("L1", "NEXT T") == "OK 1\nRUN A 9 STEEL 0/3"
+    expect send("ann", "RETURN A 1") == "OK 0"
+    kill_and_start_again()
+
+    expect send("L2", "NEXT T") == "OK 0"
+    expect send("after", "HOLD A CUSTOMER") == "OK 0"
+    expect send("after", "JOB A") == "OK 2\nA 9 STEEL 0/3 T QUEUED\nHELD CUSTOMER"
+    expect send("after", "CANCEL A") == "OK 0"
+    expect send("after", "ADD A 9 STEEL T") == "OK 0"
+    expect send("L2", "NEXT T") == "OK 1\nRUN A 9 STEEL 0/3"
+  })
+}
+
+test "a planner who holds a job as a lathe asks for it either stops it, or is told who has it" {
+  with_server(() => {
+    open_shop(["A 9 STEEL X"])
+    replies = simulate(
+      only: [],
+      () => tasks.all(() => send("ann", "HOLD A WHY"), () => send("L1", "NEXT -")),
+    )
+    expect replies == ("OK 0", "OK 0") or replies == ("OK 1\nASSIGNED L1 1", run_a)
+  })
+}
+
+test "whatever fails, a job is both handed back and declined, or neither" {
+  with_server(() => {
+    open_shop(["A 9 STEEL X"])
+    expect send("L1", "NEXT -") == run_a
+    reply = simulate(() => send("L1", "DECLINE A WHY"))
+
+    power_loss()
+    start([])
+    sign_in_planner("after")
+    job = send("after", "JOB A")
+    is_declined = job == "OK 2\nA 9 STEEL 0/3 X QUEUED\nDECLINED L1 WHY"
+    expect is_declined or job == "OK 1\nA 9 STEEL 0/3 X ASSIGNED L1 1"
+    if reply == "OK 0" { expect is_declined }
+    if reply == "ERR not_saved" { expect not is_declined }
+  })
+}
