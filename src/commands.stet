@@ -4,7 +4,7 @@ import ./protocol { Command, Query }
 import ./rejection { Rejection }
 import ./replies
 import ./shop { AssignmentRef, Job, JobName, LatheName, Status, Tool }
-import ./state { State }
+import ./state { State, is_same_but_for_marks }
 
 pub fn run(edit state: State, caller: Caller, command: Command) -> Text {
   // No command moves a job, unless it's the one for that move and its sender may make it.
@@ -43,12 +43,12 @@ pub fn run(edit state: State, caller: Caller, command: Command) -> Text {
   }
 
   // Whenever it arrives, nothing that a planner sends takes a job from an operator, unless it has
-  // that job's name and the number of that assignment.
+  // that job's name and the number of that assignment. Only its hold and its declines may change.
   claim every name: JobName {
     if caller is :planner
         and (old state).saved_job(name) is some(job)
         and job.status is :assigned(_) {
-      identical(state.saved_job(name), some(job))
+      is_same_but_for_marks(some(job), state.saved_job(name))
         or command == :confirm(name, :numbered(job.assignment))
         or command == :hand_back(name, :numbered(job.assignment))
     }
@@ -169,8 +169,11 @@ spec fn asks_for_move(
     (none, some(:queued)) => caller is :planner and command is :add(job, _, _) and job == name
     (some(:queued), none) => caller is :planner and command == :cancel(name)
     (some(:queued), some(:assigned(lathe))) => caller == :terminal(lathe) and command is :next(_)
-    (some(:assigned(_)), some(:queued)) =>
-      command is :hand_back(job, which) and job == name and names_assignment(caller, which, was)
+    (some(:assigned(lathe)), some(:queued)) => match command {
+      :hand_back(job, which) => job == name and names_assignment(caller, which, was)
+      :decline(job, _) => job == name and caller == :terminal(lathe)
+      else => false
+    }
     (some(:assigned(_)), some(:done(_))) =>
       command is :confirm(job, which) and job == name and names_assignment(caller, which, was)
     else => false

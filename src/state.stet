@@ -178,7 +178,7 @@ pub fn State.retire_lathe(edit self, name: LatheName) {
   if not @lathes.has(name) { fail Rejection.no_such_lathe }
   if @job_on(name) is not none { fail Rejection.lathe_busy }
   @lathes.remove(name)
-  for job in @jobs_declined_by(name) { @drop_decline(job, name) }
+  @drop_declines_by(name)
 }
 
 // ## Shared tools
@@ -301,12 +301,28 @@ fn State.tools_in_use(self) -> Set<Tool> {
   tools
 }
 
+// This moves each lathe out of its row, since a `map` would copy all of its materials again.
+fn State.stations(self) -> List<Station> {
+  claim every station in result { identical(@lathes.row(station.name), some(station.lathe)) }
+  claim every name: LatheName {
+    if @lathes.row(name) is not none {
+      any station in result { station.name == name }
+    }
+  }
+
+  rows = @lathes.all().to_list()
+  var stations = List<Station>()
+  for (name, lathe) in take rows { stations.push(Station { name, lathe }) }
+
+  stations
+}
+
 fn State.floor(self) -> Floor {
   claim @is_shown_by(result, @queue())
 
   Floor {
     queue: @queue().map(((_, job)) => job),
-    stations: @lathes.all().to_list().map(((name, lathe)) => Station { name, lathe }),
+    stations: @stations(),
     shared_tools: Set.of(@shared_tools.all().keys()),
     tools_in_use: @tools_in_use(),
   }
@@ -473,11 +489,40 @@ pub fn State.lift_decline(edit self, name: JobName, lathe: LatheName) {
   @drop_decline(name, lathe)
 }
 
+fn State.drop_declines_by(edit self, lathe: LatheName) {
+  claim identical(self, State { ..old self, jobs: @jobs })
+  claim every name: JobName {
+    only_decline_dropped((old @jobs).row(name), @jobs.row(name), lathe)
+  }
+
+  names = @jobs_declined_by(lathe)
+  for done, declined in names {
+    invariant identical(self, State { ..old self, jobs: @jobs })
+    invariant every name: JobName {
+      if names[..done].has(name) {
+        only_decline_dropped((old @jobs).row(name), @jobs.row(name), lathe)
+      } else {
+        identical(@jobs.row(name), (old @jobs).row(name))
+      }
+    }
+
+    @drop_decline(declined, lathe)
+  }
+}
+
 fn State.drop_decline(edit self, name: JobName, lathe: LatheName) {
+  claim identical(self, State { ..old self, jobs: @jobs })
+  claim @jobs.differs_only_at(old @jobs, name)
+  claim only_decline_dropped((old @jobs).row(name), @jobs.row(name), lathe)
+
   _ = @jobs.update(name, job => { job.declines.swap_remove(lathe) })
 }
 
 fn State.jobs_declined_by(self, lathe: LatheName) -> List<JobName> {
+  claim every name: JobName {
+    result.has(name) == (@jobs.row(name) is some(job) and job.declines.has(lathe))
+  }
+
   @jobs.all().keys().filter(name => @jobs.read(name, job => job.declines.has(lathe)) == true)
 }
 

@@ -152,6 +152,21 @@ spec fn only_skipped(was: Job?, now: Job?, is_passed_over: Bool) -> Bool {
     and later.skips == earlier.skips + if is_passed_over { 1 } else { 0 }
 }
 
+// The job is as it was, but for its hold and its declines.
+pub spec fn is_same_but_for_marks(was: Job?, now: Job?) -> Bool {
+  earlier = was else return now is none
+  now is some(later)
+    and identical(later, Job { ..earlier, hold: later.hold, declines: later.declines })
+}
+
+// The job is as it was, but for any decline by this lathe, which is gone.
+spec fn only_decline_dropped(was: Job?, now: Job?, lathe: LatheName) -> Bool {
+  (some(earlier), some(later)) = (was, now) else return was is none and now is none
+  identical(later, Job { ..earlier, declines: later.declines }) and every other: LatheName {
+    later.declines.get(other) == if other == lathe { none } else { earlier.declines.get(other) }
+  }
+}
+
 // The job is as it was, but that it's now on the lathe, under this number.
 spec fn only_assigned(was: Job?, now: Job?, lathe: LatheName, number: Size) -> Bool {
   was is some(job)
