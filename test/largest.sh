@@ -52,6 +52,23 @@ terminal 'NEXT -' 'OK 101'
 planner "DONE $(names J 1) 2" 'ERR not_assigned'
 planner "DONE $(names J 1) 3" 'OK 0'
 
+# The oldest job reserves its tools against all but the last two. Then its only lathe declines as
+# many jobs as it may.
+planner BLOCKED 'OK 4997'
+reason=$(names R 1)
+for job in $(names J 2 101 | tr , ' '); do
+  terminal "NEXT $tools" 'OK 1'
+  terminal "DECLINE $job $reason" 'OK 0'
+  planner "HOLD $job $reason" 'OK 0'
+done
+terminal "NEXT $tools" 'OK 1'
+terminal "DECLINE $(names J 102) $reason" 'ERR full'
+planner BLOCKED 'OK 4997'
+[ "$(grep -c ' IN_USE ' lines)" = 4897 ]
+planner "RELEASE $(names J 2)" 'OK 0'
+planner "RELEASE $(names J 2) $(names L 200)" 'OK 0'
+terminal "DECLINE $(names J 102) $reason" 'OK 0'
+
 planner "CANCEL $(names J 2)" 'OK 0'
 planner "UNSHARE $(names T 1)" 'OK 0'
 planner "RETIRE $(names L 200)" 'OK 0'
