@@ -63,6 +63,56 @@ pub fn run(edit state: State, caller: Caller, command: Command) -> Text {
     }
   }
 
+  // No operator is newly given a job that's held, or that their lathe has declined.
+  claim every name: JobName {
+    if (old state).saved_job(name) is some(was)
+        and state.saved_job(name)?.status is some(:assigned(lathe))
+        and was.status != :assigned(lathe) {
+      was.hold is none and not was.declines.has(lathe)
+    }
+  }
+
+  // A hold stands from a planner's HOLD until their RELEASE, or until the job is done or canceled.
+  claim every name: JobName {
+    was = (old state).saved_job(name)
+    now = state.saved_job(name)
+    if succeeds and command is :hold(named, reason) and named == name {
+      caller is :planner and now?.hold == reason
+    } else if succeeds and command == :lift_hold(name) {
+      caller is :planner and now?.hold is none
+    } else {
+      now?.hold == if has_just_ended(was, now) { none } else { was?.hold }
+    }
+  }
+
+  // So does a lathe's decline, except that it also goes when the lathe is retired.
+  claim every name: JobName {
+    every lathe: LatheName {
+      was = (old state).saved_job(name)
+      now = state.saved_job(name)
+      standing = now?.declines.get(lathe)
+      if succeeds
+          and command is :decline(named, reason)
+          and named == name
+          and caller == :terminal(lathe) {
+        was?.status == :assigned(lathe) and now?.status == :queued and standing == reason
+      } else if succeeds and command == :lift_decline(name, lathe) {
+        caller is :planner and standing is none
+      } else if succeeds and command == :retire(lathe) {
+        now?.status is some(:done(_)) or standing is none
+      } else {
+        standing == if has_just_ended(was, now) { none } else { was?.declines.get(lathe) }
+      }
+    }
+  }
+
+  // A planner can always hold or release a job that isn't done, and lift a known lathe's decline.
+  claim if caller is :planner
+      and command is :hold(name, _) | :lift_hold(name) | :lift_decline(name, _)
+      and (old state).saved_job(name)?.status is some(:queued | :assigned(_)) {
+    succeeds or (command is :lift_decline(_, lathe) and state.lathes.row(lathe) is none)
+  }
+
   // A job that's given out takes the shop's next number, and nothing else changes a job's number.
   claim every name: JobName {
     if (old state).saved_job(name) is some(was) and state.saved_job(name) is some(now) {
@@ -178,6 +228,11 @@ spec fn asks_for_move(
       command is :confirm(job, which) and job == name and names_assignment(caller, which, was)
     else => false
   }
+}
+
+// Whether the job has been canceled or confirmed between these.
+spec fn has_just_ended(was: Job?, now: Job?) -> Bool {
+  now is none or (was?.status is some(:assigned(_)) and now?.status is some(:done(_)))
 }
 
 // Whether the caller means the job's present assignment, and may end it.

@@ -91,6 +91,10 @@ pub State is saved_state.Stored {
     kept_numbers = tx.keeps_rule("an assignment takes a new number, and keeps it", numbered_afresh)
     proved require kept_numbers
 
+    stays_aside = after.all_job_changes(before, (was, now) => respects_marks(was, now))
+    kept_aside = tx.keeps_rule("a job isn't given out against a hold or a decline", stays_aside)
+    proved require kept_aside
+
     // This can be broken from either side, by saving a job or by changing or removing a lathe.
     jobs_fit = after.jobs.all_changes(before.jobs, (_, _, job) => after.suits_its_lathe(job))
       and after.lathes.all_changes(
@@ -147,6 +151,12 @@ fn number_may_follow(was: Job?, now: Job?, last_before: Size, last_after: Size) 
   } else {
     later.assignment == earlier.assignment
   }
+}
+
+fn respects_marks(was: Job?, now: Job?) -> Bool {
+  (some(earlier), some(later)) = (was, now) else return true
+  (:queued, :assigned(lathe)) = (earlier.status, later.status) else return true
+  earlier.hold is none and not earlier.declines.has(lathe)
 }
 
 fn State.suits_its_lathe(self, job: Job?) -> Bool {

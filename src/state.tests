@@ -1,9 +1,8 @@
 // These tests break each rule in `State.rules` on purpose, which the commands never do.
 import ./sample_shop { ask, plan, shop_with }
 
-// Returns the rule that this edit breaks, if any. Before it, J0 is done, J1 is on L1, and J2 is
-// queued with one skip. J1 and J2 need the shared tool X.
-fn broken_rule(make_edit: fn(edit State)) -> Text? {
+// J0 is done, J1 is on L1, and J2 is queued with one skip. J1 and J2 need the shared tool X.
+fn sample_state() -> State {
   var before = shop_with([
     "LATHE L1 2 20 STEEL",
     "LATHE L2 2 20 STEEL",
@@ -16,7 +15,15 @@ fn broken_rule(make_edit: fn(edit State)) -> Text? {
   expect ask(edit before, "L0", "NEXT A") == "OK 1\nRUN J0 9 BRASS 0/3"
   expect ask(edit before, "L0", "DONE J0") == "OK 0"
   expect ask(edit before, "L1", "NEXT X") == "OK 1\nRUN J1 9 STEEL 0/3"
+  before
+}
 
+// Returns the rule that this edit of the sample breaks, if any.
+fn broken_rule(make_edit: fn(edit State)) -> Text? {
+  rule_broken_since(sample_state(), state => make_edit(edit state))
+}
+
+fn rule_broken_since(before: State, make_edit: fn(edit State)) -> Text? {
   var after = copy before, tx = saved_state.fake_tx("", Moment.epoch())
   make_edit(edit after)
   saved_state.run_rules(before, after, edit tx)
@@ -102,6 +109,22 @@ test "an assignment's number can't be changed, used again or left for a later on
   expect rule_broken_by_numbering(number: 3, last: 2) == rule
   expect rule_broken_by("J1", job => { job.assignment = 1 }) == rule
   expect broken_rule(state => { state.assignments = 1 }) == rule
+}
+
+// Returns the rule that's broken by giving J2 to L2, after a planner or a terminal has marked it.
+fn rule_broken_by_assigning(mark: fn(edit Job)) -> Text? {
+  var before = sample_state()
+  before.shared_tools.remove("X")
+  expect before.jobs.update("J2", job => mark(edit job))
+  rule_broken_since(before, state => assign_j2(edit state, "L2"))
+}
+
+test "a job can't be given out while it's held, or to a lathe that has declined it" {
+  rule = "a job isn't given out against a hold or a decline"
+  expect rule_broken_by_assigning(job => { job.hold = "WHY" }) == rule
+  expect rule_broken_by_assigning(job => { job.declines["L2"] = "WHY" }) == rule
+  expect rule_broken_by_assigning(job => { job.declines["L1"] = "WHY" }) == none
+  expect rule_broken_by("J1", job => { job.hold = "WHY" }) == none
 }
 
 test "a second lathe can't be given a shared tool" {

@@ -167,9 +167,12 @@ spec fn only_decline_dropped(was: Job?, now: Job?, lathe: LatheName) -> Bool {
   }
 }
 
-// The job is as it was, but that it's now on the lathe, under this number.
+// The job is as it was, but that it's now on the lathe, under this number. It wasn't held, and the
+// lathe hadn't declined it.
 spec fn only_assigned(was: Job?, now: Job?, lathe: LatheName, number: Size) -> Bool {
   was is some(job)
+    and job.hold is none
+    and not job.declines.has(lathe)
     and identical(now, some(Job { ..job, status: :assigned(lathe), assignment: number }))
 }
 
