@@ -106,6 +106,17 @@ pub fn run(edit state: State, caller: Caller, command: Command) -> Text {
     }
   }
 
+  // A job that's set aside stays in its place with its skips, unless it's canceled.
+  claim every name: JobName {
+    if (old state).is_set_aside(name) and command != :cancel(name) {
+      (old state).saved_job(name) is some(was)
+        and state.saved_job(name) is some(now)
+        and now.status is :queued
+        and now.arrival == was.arrival
+        and now.skips == was.skips
+    }
+  }
+
   // A planner can always hold or release a job that isn't done, and lift a known lathe's decline.
   claim if caller is :planner
       and command is :hold(name, _) | :lift_hold(name) | :lift_decline(name, _)

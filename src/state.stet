@@ -373,6 +373,19 @@ pub fn State.next_work(edit self, lathe_name: LatheName, mounted: Set<Tool>) -> 
     @is_fair_since(before, Station { name: lathe_name, lathe: known }, mounted)
   }
 
+  // A job that's set aside gains no skips, and no other job waits for it or for its tools.
+  claim @keeps_aside_since(before)
+  claim if succeeds and asker is some(known) and before.is_idle(lathe_name) {
+    every name: JobName {
+      if before.jobs.row(name) is some(job)
+          and job.status is :queued
+          and dispatch.is_open_to(Station { name: lathe_name, lathe: known }, job)
+          and before.has_no_live_rival(name, job) {
+        result is some(work) and before.may_go_before(work.job, job, mounted)
+      }
+    }
+  }
+
   // After the swaps the tools fit, the job has all of its own, and no other shared tool is left in.
   // There are as many swaps as the job was picked for.
   claim if succeeds and asker is some(known) and result is some(work) {
@@ -416,6 +429,7 @@ fn State.assign_job(edit self, station: Station, mounted: Set<Tool>) {
   claim @counts_assignment_since(old self, station.name)
   claim @saves_choice(old self, (old self).floor().choose(station, mounted), station.name)
   claim @is_fair_since(old self, station, mounted)
+  claim @keeps_aside_since(old self)
 
   picked = @floor().choose(station, mounted)
   spec floor = @floor()

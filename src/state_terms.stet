@@ -27,6 +27,29 @@ spec fn State.can_be_made(self, job: Job) -> Bool {
   }
 }
 
+// The job is queued, and it's held or every lathe that fits it has declined it.
+pub spec fn State.is_set_aside(self, name: JobName) -> Bool {
+  job = @jobs.row(name) else return false
+  is_declined = every lathe_name: LatheName {
+    if @lathes.row(lathe_name) is some(lathe) and dispatch.can_make(lathe, job) {
+      job.declines.has(lathe_name)
+    }
+  }
+
+  job.status is :queued and (job.hold is not none or is_declined)
+}
+
+// Any other job that needs one of this one's shared tools is set aside.
+spec fn State.has_no_live_rival(self, name: JobName, job: Job) -> Bool {
+  every tool in job.needs.tools {
+    every other: JobName {
+      if other != name and @jobs.row(other) is some(rival) and rival.needs.tools.has(tool) {
+        not @is_shared(tool) or @is_set_aside(other)
+      }
+    }
+  }
+}
+
 pub spec fn State.is_shared(self, tool: Tool) -> Bool { @shared_tools.row(tool) is not none }
 
 spec fn State.is_in_use(self, tool: Tool) -> Bool {
@@ -184,6 +207,13 @@ spec fn State.only_dispatches_since(self, before: State, lathe: LatheName) -> Bo
     only_skipped(was, now, false)
       or (before.is_queued(name)
         and (only_skipped(was, now, true) or only_assigned(was, now, lathe, @assignments)))
+  }
+}
+
+// No job that was set aside has changed.
+spec fn State.keeps_aside_since(self, before: State) -> Bool {
+  every name: JobName {
+    if before.is_set_aside(name) { only_skipped(before.jobs.row(name), @jobs.row(name), false) }
   }
 }
 
