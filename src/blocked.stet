@@ -13,9 +13,22 @@ pub type Obstacle =
 // has the lathe of each shared tool that's in use.
 pub fn obstacles(floor: Floor, names: [JobName], users: Map<Tool, LatheName>) -> List<Obstacle?> {
   require names.size == floor.queue.size
+  proved require every tool: Tool {
+    users.has(tool) == (floor.shared_tools.has(tool) and floor.tools_in_use.has(tool))
+  }
+
+  // A job has no obstacle exactly when the picker would let some lathe start it.
+  claim result.size == floor.queue.size
+  claim every at in 0..result.size { (result[at] is none) == floor.has_starter(at) }
 
   var found = List<Obstacle?>(), reservers = Map<Tool, JobName>()
   for at, job in floor.queue {
+    invariant found.size == at
+    invariant every i in 0..at { (found[i] is none) == floor.has_starter(i) }
+    invariant every tool: Tool {
+      (users.has(tool) or reservers.has(tool)) == floor.is_unavailable(tool, at)
+    }
+
     found.push(first_obstacle(floor, job, users, reservers))
     if job.is_due() and floor.has_lathe_for(job) {
       reserve(edit reservers, job.needs.tools.intersection(floor.shared_tools), names[at])
@@ -27,6 +40,10 @@ pub fn obstacles(floor: Floor, names: [JobName], users: Map<Tool, LatheName>) ->
 
 // A tool stays with the first job that reserves it.
 fn reserve(edit reservers: Map<Tool, JobName>, tools: Set<Tool>, name: JobName) {
+  claim every tool: Tool {
+    reservers.has(tool) == ((old reservers).has(tool) or tools.has(tool))
+  }
+
   for tool in tools {
     if not reservers.has(tool) { reservers[tool] = name }
   }
@@ -38,6 +55,9 @@ fn first_obstacle(
   users: Map<Tool, LatheName>,
   reservers: Map<Tool, JobName>,
 ) -> Obstacle? {
+  spec has_tools = every tool in job.needs.tools { not users.has(tool) and not reservers.has(tool) }
+  claim (result is none) == (floor.can_be_made(job) and has_tools)
+
   if job.hold is some(reason) { return :held(reason) }
   if not floor.stations.any(station => station.lathe.fits(job.needs)) { return :no_lathe }
   if not floor.has_lathe_for(job) { return :declined }
@@ -48,5 +68,7 @@ fn first_obstacle(
 
 // TOOLS lists tools by name, so this goes by name too.
 fn first_taken(tools: Set<Tool>, takers: Map<Tool, Name>) -> Tool? {
+  claim (result is none) == every tool in tools { not takers.has(tool) }
+
   tools.keys().filter(tool => takers.has(tool)).min()
 }

@@ -180,7 +180,7 @@ pub spec fn Floor.reserves(self, job: Job, tool: Tool) -> Bool {
   at_limit(job) and @can_be_made(job) and job.needs.tools.has(tool)
 }
 
-spec fn Floor.is_unavailable(self, tool: Tool, at: Int) -> Bool {
+pub spec fn Floor.is_unavailable(self, tool: Tool, at: Int) -> Bool {
   @shared_tools.has(tool)
     and (@tools_in_use.has(tool) or any older in 0..at { @reserves(@queue[older], tool) })
 }
@@ -188,6 +188,10 @@ spec fn Floor.is_unavailable(self, tool: Tool, at: Int) -> Bool {
 pub spec fn Floor.can_start(self, station: Station, at: Int) -> Bool {
   is_open_to(station, @queue[at])
     and every tool in @queue[at].needs.tools { not @is_unavailable(tool, at) }
+}
+
+pub spec fn Floor.has_starter(self, at: Int) -> Bool {
+  any station in @stations { @can_start(station, at) }
 }
 
 pub spec fn Floor.goes_before(self, first: Int, other: Int, mounted: Set<Tool>) -> Bool {

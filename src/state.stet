@@ -560,10 +560,37 @@ fn State.unfinished_job(self, name: JobName) -> Job {
 
 // Returns the queued jobs that no lathe could start, oldest first.
 pub fn State.blocked_jobs(self) -> List<(JobName, Obstacle)> {
-  names = @queue().map(((name, _)) => name)
-  obstacles = blocked.obstacles(@floor(), names, @shared_tool_users())
+  claim if has_no_ties(@queue()) {
+    every name: JobName {
+      is_listed = any entry in result { entry.0 == name }
+      is_listed == (@jobs.row(name) is some(job) and job.status is :queued and not @is_ready(job))
+    }
+  }
+
+  queue = @queue()
+  floor = @floor()
+  names = queue.map(((name, _)) => name)
+  obstacles = blocked.obstacles(floor, names, @shared_tool_users())
+  prove if has_no_ties(queue) {
+    every at in 0..queue.size { floor.has_starter(at) == @is_ready(queue[at].1) }
+  } by {
+    prove every at in 0..queue.size { floor.has_starter(at) == @is_ready(queue[at].1) } by {
+      same_readiness(self, queue, floor, at)
+    }
+  }
+
   var listed = List<(JobName, Obstacle)>()
   for at, name in names {
+    invariant every entry in listed {
+      any i in 0..at { names[i] == entry.0 and obstacles[i] is not none }
+    }
+
+    invariant every i in 0..at {
+      if obstacles[i] is not none {
+        any entry in listed { entry.0 == names[i] }
+      }
+    }
+
     if obstacles[at] is some(obstacle) { listed.push((name, obstacle)) }
   }
 
@@ -571,11 +598,35 @@ pub fn State.blocked_jobs(self) -> List<(JobName, Obstacle)> {
 }
 
 fn State.shared_tool_users(self) -> Map<Tool, LatheName> {
+  claim every tool: Tool { result.has(tool) == (@is_shared(tool) and @is_in_use(tool)) }
+
+  assigned = @jobs.all_by(it => it.lathe).to_list()
   var users = Map<Tool, LatheName>()
-  for job in @assigned_jobs() {
+  for done, (_, job) in assigned {
+    invariant every tool: Tool {
+      users.has(tool)
+        == (@is_shared(tool) and any at in 0..done { assigned[at].1.needs.tools.has(tool) })
+    }
+
     :assigned(lathe) = job.status else panic("only an assigned job is found by its lathe")
+    spec earlier = users
     for tool in job.needs.tools {
+      invariant every other: Tool {
+        is_added = @is_shared(other) and job.needs.tools.has(other) and not _rest.has(other)
+        users.has(other) == (earlier.has(other) or is_added)
+      }
+
       if @shared_tools.has(tool) { users[tool] = lathe }
+    }
+  }
+
+  prove every (name, job) in assigned {
+    every tool: Tool { job.needs.tools.has(tool) == @holds(name, tool) }
+  }
+
+  prove every name: JobName {
+    every tool: Tool {
+      if @holds(name, tool) and @is_shared(tool) { users.has(tool) }
     }
   }
 

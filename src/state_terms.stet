@@ -79,6 +79,28 @@ spec fn State.could_start(self, station: Station, name: JobName) -> Bool {
   }
 }
 
+// The job isn't held, some lathe fits it and hasn't declined it, and none of its shared tools is in
+// use or reserved by an older job.
+spec fn State.is_ready(self, job: Job) -> Bool {
+  @can_be_made(job) and every tool in job.needs.tools {
+    is_reserved = any other: JobName {
+      @jobs.row(other) is some(older)
+        and older.arrival < job.arrival
+        and @reserves(other, tool, job.arrival)
+    }
+
+    not (@is_shared(tool) and (@is_in_use(tool) or is_reserved))
+  }
+}
+
+// No place in the queue comes twice. The store sees to that, since the queue's index is unique, but
+// a proof isn't told so.
+spec fn has_no_ties(queue: [(JobName, Job)]) -> Bool {
+  every later in 0..queue.size {
+    every earlier in 0..later { queue[earlier].1.arrival != queue[later].1.arrival }
+  }
+}
+
 // A job at its limit only waits for an older one at its limit. Any other also waits for one that
 // needs fewer changes, or is older and needs as many.
 spec fn State.may_go_before(self, first: Job, other: Job, mounted: Set<Tool>) -> Bool {

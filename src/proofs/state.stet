@@ -56,6 +56,24 @@ proof fn picker_can_start(
   }
 }
 
+proof fn same_readiness(state: State, queue: [(JobName, Job)], floor: Floor, at: Int) {
+  require state.is_listed_by(queue), state.is_shown_by(floor, queue), has_no_ties(queue)
+  require 0 <= at < queue.size
+  claim floor.has_starter(at) == state.is_ready(queue[at].1)
+
+  job = queue[at].1
+  prove every i in 0..queue.size { (i < at) == (queue[i].1.arrival < job.arrival) }
+  prove every older in 0..at {
+    every tool: Tool {
+      floor.reserves(floor.queue[older], tool) == state.reserves(queue[older].0, tool, job.arrival)
+    }
+  }
+
+  prove floor.has_starter(at)
+    == (floor.can_be_made(job)
+      and every tool in job.needs.tools { not floor.is_unavailable(tool, at) })
+}
+
 proof fn same_changes(state: State, shared_tools: Set<Tool>, job: Job, mounted: Set<Tool>) {
   require every tool: Tool { shared_tools.has(tool) == state.is_shared(tool) }
   claim state.changes_for(job, mounted)
