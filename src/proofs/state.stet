@@ -61,17 +61,8 @@ proof fn same_readiness(state: State, queue: [(JobName, Job)], floor: Floor, at:
   require 0 <= at < queue.size
   claim floor.has_starter(at) == state.is_ready(queue[at].1)
 
-  job = queue[at].1
-  prove every i in 0..queue.size { (i < at) == (queue[i].1.arrival < job.arrival) }
-  prove every older in 0..at {
-    every tool: Tool {
-      floor.reserves(floor.queue[older], tool) == state.reserves(queue[older].0, tool, job.arrival)
-    }
-  }
-
-  prove floor.has_starter(at)
-    == (floor.can_be_made(job)
-      and every tool in job.needs.tools { not floor.is_unavailable(tool, at) })
+  // The picker goes by places in the list, and with no ties the earlier jobs are the older ones.
+  prove every i in 0..queue.size { (i < at) == (queue[i].1.arrival < queue[at].1.arrival) }
 }
 
 proof fn same_changes(state: State, shared_tools: Set<Tool>, job: Job, mounted: Set<Tool>) {
