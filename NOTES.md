@@ -1,14 +1,17 @@
 # Notes
 
 ## Open questions
-None.
+- Should a rush outrank a skip limit? The ticket for `RUSH` says that an idle lathe that's capable
+  of a rushed job gets it, but rule 2 promises that lathe to a job that's due, and the ticket doesn't
+  lift that. So for now a lathe that's capable of both gets the due job, whichever is older. To get
+  the rushed one out first, a planner can `HOLD` the due ones.
 
 ## Rules that must always hold
 1. My lathe is never given a job that it can't run, or a setup with more tools than it has positions.
 2. My job is never passed over more often than its skip limit. At the limit, it goes to the next
    capable lathe that asks.
 3. A shared tool is never assigned to two lathes at once.
-4. Unless a job is at its limit, my lathe gets the one that needs the fewest tool changes.
+4. Unless a job is at its limit or rushed, my lathe gets the one that needs the fewest tool changes.
 5. After the swaps that I'm told to make, every tool that the job needs is mounted.
 6. A job stays with one lathe until it's confirmed or handed back, and is never lost, even if a
    connection drops or the server crashes. Only a planner can cancel it, and only while it's queued.
@@ -25,9 +28,18 @@ None.
     waiting, keeps its place and gains no skips.
 14. A queued job is missing from `BLOCKED` exactly when some lathe fits it and hasn't declined it, it
     isn't held, and none of its shared tools is in use or reserved against it.
+15. A rushed job never waits for another just because that one needs fewer changes.
+16. Only a planner rushes a job or takes that back, and the rush stands until then, or until the job
+    is done or canceled.
 
 ## Other rules
-- Of two due jobs, the older goes first.
+- Of two due jobs, the older goes first, even if the other is rushed.
+- If a lathe is capable of no due job, it gets the oldest rushed job that it's capable of. Older jobs
+  get their skips as for any other pick, so one rush can make them due ahead of the next.
+- A rush doesn't change which lathes are capable of a job, reserve a tool, end an assignment or move
+  the job in `QUEUE`. So a lathe that can't run a rushed job may still take its shared tool.
+- An assigned job can be rushed. A rush outlasts crashes, holds, declines and later assignments.
+- The look ahead expects due jobs first, then rushed ones, and then the rest by their changes.
 - A lathe isn't capable of a job whose shared tool is in use. A due job reserves its shared tools,
   even while its only lathe is switched off, so a younger job can wait for a tool that's unused.
 - A lathe may be offered a job that it has just handed back, unless it declined it or the job is held.
@@ -41,8 +53,8 @@ None.
   another lathe, or that it no longer fits.
 - A due job reserves its shared tools even while it waits for one of them, so `BLOCKED` can name a
   job that's listed itself.
-- `CANCEL`, `HOLD` and `RELEASE` go by the job's name alone. A late repeat acts on whichever job has
-  that name by then.
+- `CANCEL`, `HOLD`, `RELEASE`, `RUSH` and `UNRUSH` go by the job's name alone. A late repeat acts on
+  whichever job has that name by then.
 - `SHARE` doesn't wait for a tool that sits unneeded in a running lathe.
 - The look ahead counts a job that's waiting for a shared tool.
 - A tool takes one position. The shop has one copy of each shared tool, and enough of every other.
