@@ -79,7 +79,7 @@ pub fn Caller.may_run(self, command: Command) -> Bool {
   match command {
     :set_lathe(_, _) | :retire(_) | :share(_) | :unshare(_) | :add(_, _, _) | :cancel(_) =>
       self is :planner
-    :hold(_, _) | :lift_hold(_) | :lift_decline(_, _) => self is :planner
+    :hold(_, _) | :lift_hold(_) | :lift_decline(_, _) | :rush(_) | :unrush(_) => self is :planner
     :next(_) | :decline(_, _) => self is :terminal(_)
     :confirm(_, which) | :hand_back(_, which) => match which {
       :numbered(_) => self is :planner

@@ -43,7 +43,7 @@ pub fn run(edit state: State, caller: Caller, command: Command) -> Text {
   }
 
   // Whenever it arrives, nothing that a planner sends takes a job from an operator, unless it has
-  // that job's name and the number of that assignment. Only its hold and its declines may change.
+  // that job's name and the number of that assignment. Only its hold, declines and rush may change.
   claim every name: JobName {
     if caller is :planner
         and (old state).saved_job(name) is some(job)
@@ -206,6 +206,8 @@ pub fn run(edit state: State, caller: Caller, command: Command) -> Text {
       state.decline(job, lathe, reason)
     }
     :lift_decline(job, lathe) => state.lift_decline(job, lathe)
+    :rush(job) => state.set_rush(job, true)
+    :unrush(job) => state.set_rush(job, false)
     :confirm(job, which) => state.confirm(job, which)
     :hand_back(job, which) => state.hand_back(job, which)
     :next(mounted) => {

@@ -308,6 +308,8 @@ test "no request needs room for another copy of the queued jobs' tools" {
     (none, "RELEASE J0"),
     ("L2", "DECLINE HELD WHY"),
     (none, "RELEASE J0 L1"),
+    (none, "RUSH J0"),
+    (none, "UNRUSH J0"),
     (none, "QUEUE"),
     (none, "BLOCKED"),
     (none, "JOB J0"),

@@ -25,6 +25,8 @@ pub type Command =
   | lift_hold(job: JobName)
   | decline(job: JobName, reason: Reason)
   | lift_decline(job: JobName, lathe: LatheName)
+  | rush(job: JobName)
+  | unrush(job: JobName)
   | next(mounted: Set<Tool>)
   | confirm(job: JobName, which: AssignmentRef)
   | hand_back(job: JobName, which: AssignmentRef)
@@ -70,6 +72,8 @@ pub fn parse(terminal: LatheName?, line: [u8]) -> Request {
     ["RELEASE", job] => :command(:lift_hold(parse_name(job)))
     ["DECLINE", job, reason] => :command(:decline(parse_name(job), parse_name(reason)))
     ["RELEASE", job, lathe] => :command(:lift_decline(parse_name(job), parse_name(lathe)))
+    ["RUSH", job] => :command(:rush(parse_name(job)))
+    ["UNRUSH", job] => :command(:unrush(parse_name(job)))
     ["NEXT", "-"] => :command(:next(Set()))
     ["NEXT", mounted] => :command(:next(parse_names(mounted, shop.max_positions)))
     ["DONE", job] if terminal is some(lathe) =>
@@ -92,7 +96,8 @@ pub fn parse(terminal: LatheName?, line: [u8]) -> Request {
 
 fn is_command(word: Str) -> Bool {
   word is "LATHE" | "RETIRE" | "SHARE" | "UNSHARE" | "ADD" | "CANCEL" | "NEXT" | "DONE" | "RETURN"
-    | "HOLD" | "DECLINE" | "RELEASE" | "LATHES" | "TOOLS" | "QUEUE" | "BLOCKED" | "JOB"
+    | "HOLD" | "DECLINE" | "RELEASE" | "RUSH" | "UNRUSH" | "LATHES" | "TOOLS" | "QUEUE" | "BLOCKED"
+    | "JOB"
 }
 
 fn parse_lathe(positions: Str, max_diameter: Str, materials: Str) -> Lathe {

@@ -29,11 +29,12 @@ pub fn job_line(name: JobName, job: Job) -> Text {
   "{name} {diameter_word(job.needs.diameter)} {job.needs.material} {job.skips}/{job.skip_limit}"
 }
 
-// Returns the job's details, and then a line for its hold and for each decline.
+// Returns the job's details, and then a line for its rush, its hold and each decline.
 pub fn job_lines(name: JobName, job: Job) -> List<Text> {
   claim result.first() == job_details(name, job)
 
   var lines: List<Text> = [job_details(name, job)]
+  if job.is_rushed { lines.push("RUSHED") }
   if job.hold is some(reason) { lines.push("HELD {reason}") }
   for lathe in job.declines.keys().sorted() { lines.push("DECLINED {lathe} {job.declines[lathe]}") }
 

@@ -49,6 +49,7 @@ pub data Job {
 
   hold: Reason? = none,  // why a planner has set it aside
   declines: Map<LatheName, Reason> = Map(),
+  is_rushed: Bool = false,
 } where skips <= skip_limit
 
 // A job that's due may not be passed over again.

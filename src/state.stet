@@ -265,6 +265,11 @@ pub fn State.cancel_job(edit self, name: JobName) {
   @jobs.remove(name)
 }
 
+pub fn State.set_rush(edit self, name: JobName, is_rushed: Bool) {
+  job = @unfinished_job(name)
+  @jobs.put(name, Job { ..job, is_rushed })
+}
+
 // ## Assignments
 
 pub data Work {
@@ -475,7 +480,14 @@ pub fn State.confirm(edit self, name: JobName, which: AssignmentRef) {
   match job.status {
     :assigned(lathe) if which.matches(lathe, job.assignment) => {
       @jobs.remove(name)
-      @done_jobs.insert(name, Job { ..job, status: :done(lathe), hold: none, declines: Map() })
+      @done_jobs.insert(name, Job {
+        ..job,
+        status: :done(lathe),
+        hold: none,
+        declines: Map(),
+        is_rushed: false,
+      })
+
       @record_sighting(lathe, job.needs.tools)
     }
     :done(lathe) if which is :numbered(_) or which == :on_lathe(lathe) => {}

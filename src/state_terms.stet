@@ -197,11 +197,15 @@ spec fn only_skipped(was: Job?, now: Job?, is_passed_over: Bool) -> Bool {
     and later.skips == earlier.skips + if is_passed_over { 1 } else { 0 }
 }
 
-// The job is as it was, but for its hold and its declines.
+// The job is as it was, but for its hold, its declines and its rush.
 pub spec fn is_same_but_for_marks(was: Job?, now: Job?) -> Bool {
   earlier = was else return now is none
-  now is some(later)
-    and identical(later, Job { ..earlier, hold: later.hold, declines: later.declines })
+  now is some(later) and identical(later, Job {
+    ..earlier,
+    hold: later.hold,
+    declines: later.declines,
+    is_rushed: later.is_rushed,
+  })
 }
 
 // The job is as it was, but for any decline by this lathe, which is gone.
