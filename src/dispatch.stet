@@ -26,8 +26,8 @@ pub fn Floor.choose(self, station: Station, mounted: Set<Tool>) -> Choice? {
     every at in 0..@queue.size { not @can_start(station, at) }
   }
 
-  // If it can start a job that's due, it gets the oldest of those. Otherwise it gets the one with
-  // the fewest changes.
+  // If it can start a job that's due, it gets the oldest of those. Otherwise it gets the oldest
+  // that's rushed, or failing that the one with the fewest changes.
   claim if result is some(choice) {
     every at in 0..@queue.size {
       if @can_start(station, at) { @goes_before(choice.chosen, at, mounted) }
@@ -132,11 +132,14 @@ fn Floor.best_job(self, is_capable: [Bool], mounted: Set<Tool>) -> Int? {
   best
 }
 
-// The job with the lowest rank goes first, and the oldest wins a tie.
+// The job with the lowest rank goes first, and the oldest wins a tie. A rush doesn't outrank a
+// skip limit, since a job that's due has been promised the next capable lathe.
 fn Floor.rank(self, job: Job, mounted: Set<Tool>) -> Int {
   claim result == @rank_of(job, mounted)
 
-  if job.is_due() { -1 } else { setup.count_changes(mounted, job.needs.tools, @shared_tools) }
+  if job.is_due() { return -2 }
+  if job.is_rushed { return -1 }
+  setup.count_changes(mounted, job.needs.tools, @shared_tools)
 }
 
 // Returns the needs of each queued job that the lathe may take, in the order that it would pick
@@ -196,9 +199,11 @@ pub spec fn Floor.has_starter(self, at: Int) -> Bool {
 
 pub spec fn Floor.goes_before(self, first: Int, other: Int, mounted: Set<Tool>) -> Bool {
   if at_limit(@queue[other]) { return at_limit(@queue[first]) and first <= other }
+  if at_limit(@queue[first]) { return true }
+  if @queue[other].is_rushed { return @queue[first].is_rushed and first <= other }
   changes = setup.changes_needed(mounted, @queue[first].needs.tools, @shared_tools)
   other_changes = setup.changes_needed(mounted, @queue[other].needs.tools, @shared_tools)
-  at_limit(@queue[first])
+  @queue[first].is_rushed
     or changes < other_changes
     or (changes == other_changes and first <= other)
 }
@@ -214,6 +219,8 @@ spec fn Floor.loses_to(self, station: Station, older: Int, chosen: Int) -> Bool 
 
 spec fn Floor.rank_of(self, job: Job, mounted: Set<Tool>) -> Int {
   if at_limit(job) {
+    -2
+  } else if job.is_rushed {
     -1
   } else {
     setup.changes_needed(mounted, job.needs.tools, @shared_tools)

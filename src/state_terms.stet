@@ -101,14 +101,16 @@ spec fn has_no_ties(queue: [(JobName, Job)]) -> Bool {
   }
 }
 
-// A job at its limit only waits for an older one at its limit. Any other also waits for one that
-// needs fewer changes, or is older and needs as many.
+// A job at its limit only waits for an older one at its limit. A rushed one waits for any at its
+// limit, or an older one that's rushed. Any other also waits for one that's rushed, needs fewer
+// changes, or is older and needs as many.
 spec fn State.may_go_before(self, first: Job, other: Job, mounted: Set<Tool>) -> Bool {
   is_due = first.skips == first.skip_limit
   is_older = first.arrival <= other.arrival
   if other.skips == other.skip_limit { return is_due and is_older }
+  if other.is_rushed { return is_due or (first.is_rushed and is_older) }
   saving = @changes_for(other, mounted) - @changes_for(first, mounted)
-  is_due or saving > 0 or (saving == 0 and is_older)
+  is_due or first.is_rushed or saving > 0 or (saving == 0 and is_older)
 }
 
 spec fn State.changes_for(self, job: Job, mounted: Set<Tool>) -> Int {
