@@ -18,6 +18,7 @@ data Order {
   skips: Int = 0,
   lathe: Text? = none,
   hold: Text? = none,
+  is_rushed: Bool = false,
 }
 
 data Decline { job: Text, lathe: Text, reason: Text }
@@ -130,6 +131,15 @@ fn Model.lift_decline(edit self, job: Str, lathe: Str) -> Text {
   "OK 0"
 }
 
+// `command` is RUSH or UNRUSH, and `terminal` is none for a planner.
+fn Model.rush(edit self, terminal: Text?, command: Str, job: Str) -> Text {
+  if terminal is not none { return "ERR not_allowed" }
+  if @finished.any(order => order.name == job) { return "ERR not_queued" }
+  at = @orders.find_where(order => order.name == job) else return "ERR no_such_job"
+  @orders[at].is_rushed = command == "RUSH"
+  "OK 0"
+}
+
 // `command` is DONE or RETURN, and `terminal` is none for a planner.
 fn Model.end(edit self, terminal: Text?, command: Str, job: Str, number: Int?) -> Text {
   if (terminal is none) == (number is none) { return "ERR bad_arguments" }
@@ -146,7 +156,7 @@ fn Model.end(edit self, terminal: Text?, command: Str, job: Str, number: Int?) -
     order = @orders.remove(at)
     @see(lathe, order.tools)
     @declines.retain(decline => decline.job != job)
-    @finished.push(Order { ..order, hold: none })
+    @finished.push(Order { ..order, hold: none, is_rushed: false })
   } else {
     @orders[at].lathe = none
   }
@@ -199,7 +209,9 @@ fn Model.changes(self, order: Order, mounted: [Text]) -> Int {
 fn Model.assign(edit self, machine: Machine, mounted: [Text]) {
   possible = List.filled_by(@orders.size, at => at).filter(at => @can_start(machine, at))
   due = possible.filter(at => @orders[at].is_due())
-  chosen: Int = (due.first() else possible.min_by(at => @changes(@orders[at], mounted))) else return
+  rushed = possible.filter(at => @orders[at].is_rushed)
+  easiest_first = possible.sorted_by(at => @changes(@orders[at], mounted))
+  chosen: Int = (due + rushed + easiest_first).first() else return
   for at in 0..chosen {
     if possible.has(at) or @waits_behind(@orders[at], @orders[chosen]) { @orders[at].skips += 1 }
   }
@@ -212,9 +224,10 @@ fn Model.assign(edit self, machine: Machine, mounted: [Text]) {
 fn Model.turret_for(self, machine: Machine, mounted: [Text], order: Order) -> List<Text> {
   spare = mounted.filter(tool => not @shared_tools.has(tool) and not order.tools.has(tool)).sorted()
   at_hand = spare + order.tools
-  later = @queued()
-    .filter(other => other.hold is none and @counts_as_fitting(machine, other))
-    .sorted_by(other => if other.is_due() { -1 } else { @changes(other, at_hand) })
+  open = @queued().filter(other => other.hold is none and @counts_as_fitting(machine, other))
+  later = open.filter(other => other.is_due())
+    + open.filter(other => other.is_rushed)
+    + open.sorted_by(other => @changes(other, at_hand))
 
   var turret = copy order.tools
   for other in later {
@@ -254,6 +267,7 @@ fn Model.details(self, job: Str) -> Text {
   }
 
   var lines: List<Text> = ["{order.line()} {order.tools.sorted().join(",")} {status}"]
+  if order.is_rushed { lines.push("RUSHED") }
   if order.hold is some(reason) { lines.push("HELD {reason}") }
   for decline in @declines.sorted_by(other => other.lathe) {
     if decline.job == job { lines.push("DECLINED {decline.lathe} {decline.reason}") }
@@ -462,6 +476,15 @@ fn Day.take_step_aside(edit self) {
   @check(none, "JOB {job}", @model.details(job))
 }
 
+// A job is rushed or that's taken back, now and then by a terminal.
+fn Day.take_rush_step(edit self) {
+  job = @some_job()
+  command = @one_of(["RUSH", "RUSH", "UNRUSH"])
+  terminal: Text? = if @rng.below(8) == 0 { @one_of(lathe_names) } else { none }
+  @check(terminal, "{command} {job}", @model.rush(terminal, command, job))
+  @check(none, "JOB {job}", @model.details(job))
+}
+
 fn Day.compare_jobs(edit self) {
   for number in 0..=@jobs_named { @check(none, "JOB J{number}", @model.details("J{number}")) }
 }
@@ -490,6 +513,22 @@ test "it also agrees while jobs are set aside" (seed: u64) {
     match day.rng.below(6) {
       0 => day.take_unusual_step()
       1..=2 => day.take_step_aside()
+      else => day.take_usual_step()
+    }
+
+    day.compare_lists()
+  }
+
+  day.compare_jobs()
+}
+
+test "it also agrees while jobs are rushed" (seed: u64) {
+  var day = Day.new(seed)
+  for _ in 0..150 {
+    match day.rng.below(10) {
+      0 => day.take_unusual_step()
+      1 => day.take_step_aside()
+      2..=3 => day.take_rush_step()
       else => day.take_usual_step()
     }
 
