@@ -431,3 +431,62 @@ test "whatever fails, a job is both handed back and declined, or neither" {
     if reply == "ERR not_saved" { expect not is_declined }
   })
 }
+
+// ## Rushes
+
+test "rushes outlast a kill, and the oldest rushed job goes first" {
+  with_server(() => {
+    open_shop(["A 9 STEEL T", "B 9 STEEL U,V", "C 9 STEEL T"])
+    for job in ["C", "B"] { expect send("ann", "RUSH {job}") == "OK 0" }
+    kill_and_start_again()
+
+    expect send("L1", "NEXT T") == "OK 3\nRUN B 9 STEEL 0/3\nLOAD U\nLOAD V"
+    for _ in 0..2 { expect send("after", "UNRUSH C") == "OK 0" }
+    expect send("after", "JOB C") == "OK 1\nC 9 STEEL 0/3 T QUEUED"
+    expect send("L2", "NEXT T") == "OK 1\nRUN A 9 STEEL 1/3"
+  })
+}
+
+test "a job that's rushed as two lathes ask goes to one of them, and keeps its rush" {
+  with_server(() => {
+    open_shop(["EASY 9 STEEL T", "A 9 STEEL X"])
+    (rush, first, second) = simulate(
+      only: [],
+      () => tasks.all(
+        () => send("ann", "RUSH A"),
+        () => send("L1", "NEXT T"),
+        () => send("L2", "NEXT T"),
+      ),
+    )
+    expect rush == "OK 0"
+
+    // EASY is passed over just if the rush came before both of them.
+    lathe = if first == run_a { "L1" } else { "L2" }
+    (skips, number) = if [first, second].any(reply => reply.ends_with("1/3")) {
+      (1, 1)
+    } else {
+      (0, 2)
+    }
+
+    expect [first, second].sorted() == ["OK 1\nRUN EASY 9 STEEL {skips}/3", run_a]
+    expect send("ann", "JOB A") == "OK 2\nA 9 STEEL 0/3 X ASSIGNED {lathe} {number}\nRUSHED"
+  })
+}
+
+test "whatever fails, a rush is saved or taken back just as the planner was told" {
+  (earlier, command) = each(("UNRUSH", "RUSH"), ("RUSH", "UNRUSH"))
+  with_server(() => {
+    open_shop(["A 9 STEEL X"])
+    expect send("ann", "{earlier} A") == "OK 0"
+    reply = simulate(() => send("ann", "{command} A"))
+
+    power_loss()
+    start([])
+    sign_in_planner("after")
+    job = send("after", "JOB A")
+    is_rushed = job == "OK 2\nA 9 STEEL 0/3 X QUEUED\nRUSHED"
+    expect is_rushed or job == "OK 1\nA 9 STEEL 0/3 X QUEUED"
+    if reply == "OK 0" { expect is_rushed == (command == "RUSH") }
+    if reply == "ERR not_saved" { expect is_rushed == (earlier == "RUSH") }
+  })
+}
