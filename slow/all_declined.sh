@@ -49,17 +49,19 @@ planner BLOCKED 'OK 4999'
 [ "$(grep -c ' DECLINED$' lines)" = 100 ]
 for job in $(names J 1 5000 | tr , ' '); do planner "HOLD $job $reason" 'OK 0'; done
 for lathe in $lathes; do planner "HOLD ${lathe/L/E} $reason" 'OK 1'; done
+for job in $(names J 1 5000 | tr , ' ') ${lathes//L/E}; do planner "RUSH $job" 'OK 0'; done
 
 kill -9 "$pid"
 wait "$pid" 2> /dev/null || true
 start_server
 planner BLOCKED 'OK 5000'
-planner "JOB $(names J 1)" 'OK 202'
+planner "JOB $(names J 1)" 'OK 203'
 planner "RETURN $(names E 1) 20001" 'OK 0'
 connect_lathe "$(names L 1)"
 terminal 'NEXT -' 'OK 0'
 planner "RETIRE $(names L 1)" 'OK 0'
 planner "RELEASE $(names J 1) $(names L 2)" 'OK 0'
 planner "RELEASE $(names J 1)" 'OK 0'
+planner "UNRUSH $(names J 1)" 'OK 0'
 planner "JOB $(names J 1)" 'OK 199'
 echo passed

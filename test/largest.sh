@@ -69,6 +69,15 @@ planner "RELEASE $(names J 2)" 'OK 0'
 planner "RELEASE $(names J 2) $(names L 200)" 'OK 0'
 terminal "DECLINE $(names J 102) $reason" 'OK 0'
 
+# The other large jobs are all rushed, and the oldest still goes first, since it's due.
+for job in $(names J 3 4999 | tr , ' '); do planner "RUSH $job" 'OK 0'; done
+terminal "NEXT $tools" 'OK 1'
+grep -q "^RUN $(names J 2) " lines
+terminal "RETURN $(names J 2)" 'OK 0'
+planner "JOB $(names J 3)" 'OK 4'
+planner "UNRUSH $(names J 3)" 'OK 0'
+planner "JOB $(names J 3)" 'OK 3'
+
 planner "CANCEL $(names J 2)" 'OK 0'
 planner "UNSHARE $(names T 1)" 'OK 0'
 planner "RETIRE $(names L 200)" 'OK 0'

@@ -1,0 +1,23 @@
+#!/bin/bash
+# Fills the queue with the largest jobs and rushes the youngest, which passes over all the others
+# until they're due.
+source "$(dirname "$0")/support/server.sh"
+
+export STET_MEMORY=256M  # as README.md says to allow
+start_server
+planner "LATHE $(names L 200) 100 20 STEEL" 'OK 0'
+tools=$(names T 1 100)
+for job in $(seq 5000); do planner "ADD J$job 9 STEEL $tools" 'OK 0'; done
+planner 'RUSH J5000' 'OK 0'
+
+connect_terminal
+for skips in 1 2 3; do
+  terminal 'NEXT -' 'OK 101'
+  grep -q '^RUN J5000 ' lines
+  planner QUEUE 'OK 4999'
+  [ "$(grep -c " $skips/3$" lines)" = 4999 ]
+  terminal 'RETURN J5000' 'OK 0'
+done
+
+terminal 'NEXT -' 'OK 101'
+grep -q '^RUN J1 ' lines
