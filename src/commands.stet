@@ -106,6 +106,25 @@ pub fn run(edit state: State, caller: Caller, command: Command) -> Text {
     }
   }
 
+  // A rush stands from a planner's RUSH until their UNRUSH, or until the job is done or canceled.
+  claim every name: JobName {
+    was = (old state).saved_job(name)
+    now = state.saved_job(name)
+    is_rushed = now?.is_rushed == true
+    if succeeds and command is :rush(named) | :unrush(named) and named == name {
+      caller is :planner and is_rushed == (command is :rush(_))
+    } else {
+      is_rushed == (was?.is_rushed == true and not has_just_ended(was, now))
+    }
+  }
+
+  // A planner can always rush a job that isn't done, or take that back.
+  claim if caller is :planner
+      and command is :rush(name) | :unrush(name)
+      and (old state).saved_job(name)?.status is some(:queued | :assigned(_)) {
+    succeeds
+  }
+
   // A job that's set aside stays in its place with its skips, unless it's canceled.
   claim every name: JobName {
     if (old state).is_set_aside(name) and command != :cancel(name) {

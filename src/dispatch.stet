@@ -63,6 +63,16 @@ pub fn Floor.choose(self, station: Station, mounted: Set<Tool>) -> Choice? {
     }
   }
 
+  // What's mounted never decides against a rushed job. If the lathe could start one, it only gets
+  // another that's due, or that's older and rushed too.
+  claim every at, job in @queue {
+    if job.is_rushed and @can_start(station, at) {
+      result is some(choice)
+        and (at_limit(@queue[choice.chosen])
+          or (@queue[choice.chosen].is_rushed and choice.chosen <= at))
+    }
+  }
+
   is_capable = @capabilities(station)
   chosen = try @best_job(is_capable, mounted)
   taken = @queue[chosen].needs.tools.intersection(@shared_tools)

@@ -196,6 +196,7 @@ spec fn only_skipped(was: Job?, now: Job?, is_passed_over: Bool) -> Bool {
     and later.assignment == earlier.assignment
     and later.hold == earlier.hold
     and identical(later.declines, earlier.declines)
+    and later.is_rushed == earlier.is_rushed
     and later.skips == earlier.skips + if is_passed_over { 1 } else { 0 }
 }
 
