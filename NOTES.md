@@ -2,9 +2,8 @@
 
 ## Open questions
 - Should a rush outrank a skip limit? The ticket for `RUSH` says that an idle lathe that's capable
-  of a rushed job gets it, but rule 2 promises that lathe to a job that's due, and the ticket doesn't
-  lift that. So for now a lathe that's capable of both gets the due job, whichever is older. To get
-  the rushed one out first, a planner can `HOLD` the due ones.
+  of a rushed job gets it, but rule 2 promises that lathe to a job that's due, and the ticket
+  doesn't lift that. So for now a lathe that's capable of both gets the due job, whichever is older.
 
 ## Rules that must always hold
 1. My lathe is never given a job that it can't run, or a setup with more tools than it has positions.
@@ -34,11 +33,8 @@
 
 ## Other rules
 - Of two due jobs, the older goes first, even if the other is rushed.
-- If a lathe is capable of no due job, it gets the oldest rushed job that it's capable of. Older jobs
-  get their skips as for any other pick, so one rush can make them due ahead of the next.
-- A rush doesn't change which lathes are capable of a job, reserve a tool, end an assignment or move
-  the job in `QUEUE`. So a lathe that can't run a rushed job may still take its shared tool.
-- An assigned job can be rushed. A rush outlasts crashes, holds, declines and later assignments.
+- A rushed job costs older ones their skips, so one rush can make them due ahead of the next.
+- A lathe that can't run a rushed job may still take its shared tool, which a rush doesn't reserve.
 - The look ahead expects due jobs first, then rushed ones, and then the rest by their changes.
 - A lathe isn't capable of a job whose shared tool is in use. A due job reserves its shared tools,
   even while its only lathe is switched off, so a younger job can wait for a tool that's unused.
