@@ -55,3 +55,54 @@ NOTES.md already names each of the first six.
     off, the server started, logged only that it had removed an incomplete line, and answered
     `ERR no_such_job` for jobs that it had confirmed. A log that was empty, missing or changed in
     the middle was refused. It takes damage from outside the server, and a backup is the only cure.
+
+## 2027-01-07, second review, at b89d5e6
+No bug was found. This review looked where the first didn't, and adds to its list of gaps.
+
+### What was tried
+All of it was on the built server.
+- Upgrades from six older builds, each with 5,000 jobs, and 25 kills around startup. Every job was
+  kept. Each older build then refused the data, and left it whole.
+- 1.4 million jobs finished in 256 MB, with 19 kills or clean stops while busy. None was lost or
+  done twice, and the process stayed under 100 MB.
+- Disk writes and syncs that failed once, now and then, or for good. No `OK` was lost, and no
+  `ERR not_saved` had changed anything.
+- 1,500 strangers at once, 200 callers that never read, a caller that never pauses, 5,001 requests
+  sent in one go, and writes while memory had run out.
+- Queues built to make `NEXT` and `BLOCKED` slow, which took 0.2 s at most, and 200 lathes asking
+  at once in the largest shop in 256 MB, which were all answered in 4 s.
+- Copies of a running server's folder, a damaged file of done jobs, and rules that meet.
+
+### For the owner to decide
+The examples begin as the first review's do. README.md or NOTES.md gives the rule behind each of 11
+to 17.
+
+11. **An idle lathe isn't told that its shared tool was taken, and its report is believed.** After
+    L1's `NEXT X` and `ADD A 9 STEEL X`, L2 is told `LOAD X FROM L1`. If L1 goes on sending `NEXT X`,
+    it gets no warning, and `TOOLS` gives `X L1` while L2 is using it. After L2's `DONE A` and
+    `ADD B 9 STEEL X`, L1 is told `RUN B` with no `LOAD`, though the tool is in L2. So operators have
+    to correct the report of any lathe that they take a tool from.
+12. **A terminal is told to run a job that's held.** After `ADD A 9 STEEL T`, L1's `NEXT T` and
+    `HOLD A DRAWING`, L1's `NEXT T` gets a plain `RUN A`, which its operator sees for the first time
+    if the earlier reply was lost. Its `DONE A` then drops the hold without a trace.
+13. **A part can be made twice after a planner's `RETURN`.** L1 has A when its terminal goes down,
+    and a planner sends `RETURN A 1`. If L1 finishes anyway, its `DONE A` gets `ERR not_assigned`, and
+    the job goes to L2. A queued job can't be recorded as done, so the planner can only cancel it.
+14. **Handing a job back uses up other jobs' skips, though nothing was made.** Queue A, B and C, and
+    rush C. If L1 takes C and returns it three times, A and B are at 3/3, and go ahead of the rush.
+15. **A lathe with no token counts as one that can run a job.** After `LATHE BIG 3 60 STEEL`, with no
+    token for BIG, `ADD A 50 STEEL X` is accepted and `BLOCKED` never lists it. Once it's due, no
+    younger job that needs X is given out, until a planner holds or cancels A, or retires BIG.
+16. **Retiring a lathe for a repair forgets its declines.** After L1's `DECLINE A CRASH`, `RETIRE L1`
+    and `LATHE L1 3 32 STEEL`, L1 is given A again. An earlier ticket asked for this.
+17. **A terminal's late request acts on whatever is there by then.** If a `RETURN A` from a dropped
+    connection arrives after that lathe has been given A again, A and its shared tool go to another
+    lathe while the first is running it. Only a planner's request has a number to prevent that.
+18. **One damaged file of done jobs can stop the whole shop, long afterward.** With one bit flipped,
+    the server started, and a few `ADD`s of new names had their connections dropped. Some 180,000
+    jobs later, `DONE` got `ERR not_saved`, and still did after restarts, so the lathe kept being told
+    to run a job that it had finished. The log names the file. It takes damage from outside the
+    server, and a backup from before the damage is the only cure that was found.
+19. **README.md relies on backups, but doesn't say how to take one.** Of 60 plain copies of a busy
+    server's folder, 3 wouldn't open, since a file was missing. The rest had each job that was
+    looked up. The server's log points to `stet deploy backup`, which wasn't tried.
