@@ -490,3 +490,35 @@ test "whatever fails, a rush is saved or taken back just as the planner was told
     if reply == "ERR not_saved" { expect is_rushed == (earlier == "RUSH") }
   })
 }
+
+// ## Warnings
+
+test "where tools were seen outlasts a kill, and a refused report doesn't use up their warnings" {
+  with_server(() => {
+    open_shop([])
+    for line in ["LATHE L1 3 32 STEEL", "SHARE W"] { expect send("ann", line) == "OK 0" }
+    expect send("L2", "NEXT X,W") == "OK 0"
+    kill_and_start_again()
+
+    expect send("after", "ADD A 25 STEEL T") == "OK 0"
+    expect send("L1", "NEXT X,W,T,U") == "ERR too_many_tools"
+    expect send("L1", "NEXT X,W")
+      == "OK 5\nRUN A 25 STEEL 0/3\nCHECK W L2\nCHECK X L2\nSWAP W T\nUNLOAD X"
+    expect send("L1", "NEXT X,W") == "OK 3\nRUN A 25 STEEL 0/3\nSWAP W T\nUNLOAD X"
+    expect send("after", "TOOLS") == "OK 2\nW L1\nX L1"
+  })
+}
+
+test "of lathes that report one tool at once, each but the first is warned of the one before" {
+  with_server(() => {
+    open_shop([])
+    replies = simulate(only: [], () => tasks.map(lathes, lathe => send(lathe, "NEXT X")))
+
+    var holder = lathes[replies.find("OK 0") else panic("one of them is first")]
+    for _ in 0..2 {
+      holder = lathes[replies.find("OK 1\nCHECK X {holder}") else panic("the next is warned")]
+    }
+
+    expect send("ann", "TOOLS") == "OK 1\nX {holder}"
+  })
+}
