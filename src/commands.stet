@@ -202,6 +202,22 @@ pub fn run(edit state: State, caller: Caller, command: Command) -> Text {
     }
   }
 
+  // An operator who reports a shared tool that the shop had on another lathe is always warned.
+  claim if succeeds
+      and caller is :terminal(lathe)
+      and command is :next(reported)
+      and (old state).shares_safely() {
+    any replies.ok(lines) returned reply {
+      result == reply and every tool in reported {
+        every other: LatheName {
+          if other != lathe and (old state).is_placed_on(tool, other) {
+            lines.has("CHECK {tool} {other}")
+          }
+        }
+      }
+    }
+  }
+
   claim if (old state).has_one_job_per_lathe() { state.has_one_job_per_lathe() }
 
   claim State.next_work.calls.size <= 1

@@ -171,15 +171,29 @@ fn Model.see(edit self, lathe: Text, tools: [Text]) {
   }
 }
 
+// Returns the lathe that TOOLS names for a shared tool.
+fn Model.place_of(self, tool: Text) -> Text? {
+  user = @orders.first_where(order => order.lathe is not none and order.tools.has(tool))
+  user?.lathe else @last_seen.get(tool)
+}
+
 fn Model.next(edit self, lathe: Text, mounted: [Text]) -> Text {
   machine = @machines.first_where(other => other.name == lathe) else return "ERR no_such_lathe"
   if mounted.size > machine.positions { return "ERR too_many_tools" }
+
+  var checks = List<Text>()
+  for tool in @shared_tools.sorted() {
+    if mounted.has(tool) and @place_of(tool) is some(other) and other != lathe {
+      checks.push("CHECK {tool} {other}")
+    }
+  }
+
   @see(lathe, mounted)
   if @order_on(lathe) is none { @assign(machine, mounted) }
 
-  order = @order_on(lathe) else return "OK 0"
+  order = @order_on(lathe) else return listing(checks)
   lines: List<Text> = ["RUN {order.line()}"]
-  listing(lines + @instructions(machine, mounted, order))
+  listing(lines + checks + @instructions(machine, mounted, order))
 }
 
 fn Model.compete(self, a: Order, b: Order) -> Bool {
@@ -347,7 +361,7 @@ fn Day.check(edit self, terminal: Text?, line: Str, expected: Text) {
 fn Day.compare_lists(edit self) {
   lathes =
     @model.machines.map(lathe => "{lathe.line()} {@model.order_on(lathe.name)?.name else "-"}")
-  tools = @model.shared_tools.map(tool => "{tool} {@model.last_seen.get(tool) else "-"}")
+  tools = @model.shared_tools.map(tool => "{tool} {@model.place_of(tool) else "-"}")
   @check(none, "LATHES", listing(lathes.sorted()))
   @check(none, "TOOLS", listing(tools.sorted()))
   @check(none, "QUEUE", listing(@model.queued().map(order => order.line())))
@@ -402,6 +416,7 @@ fn follow(machine: Machine, mounted: [Text], instructions: [Str]) -> Set<Text> {
       ["SWAP", out, tool, ..] => expect turret.swap_remove(out) and turret.add(tool)
       ["UNLOAD", tool] => expect turret.swap_remove(tool)
       ["LOAD", tool, ..] => expect turret.add(tool)
+      ["CHECK", _, _] => {}
       else => panic("that isn't an instruction")
     }
 

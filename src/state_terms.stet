@@ -60,6 +60,13 @@ spec fn State.holds(self, name: JobName, tool: Tool) -> Bool {
   @jobs.row(name) is some(job) and job.status is :assigned(_) and job.needs.tools.has(tool)
 }
 
+// The tool is shared, and this lathe's job needs it, or no lathe's does and it was last seen here.
+pub spec fn State.is_placed_on(self, tool: Tool, lathe: LatheName) -> Bool {
+  shared = @shared_tools.row(tool) else return false
+  is_needed_here = any name: JobName { @holds(name, tool) and @is_on(name, lathe) }
+  is_needed_here or (not @is_in_use(tool) and shared.last_seen_on == lathe)
+}
+
 // Whether `name` is a queued job that keeps the tool from those that arrived when `arrival` did.
 spec fn State.reserves(self, name: JobName, tool: Tool, arrival: Int) -> Bool {
   job = @jobs.row(name) else return false
@@ -152,7 +159,7 @@ spec fn State.is_shown_by(self, floor: Floor, queue: [(JobName, Job)]) -> Bool {
 }
 
 // No two assigned jobs need the same shared tool.
-spec fn State.shares_safely(self) -> Bool {
+pub spec fn State.shares_safely(self) -> Bool {
   every tool: Tool {
     every first: JobName {
       every second: JobName {

@@ -1,5 +1,8 @@
 // Tests the warnings in a reply to NEXT, and where TOOLS has a shared tool.
+import random
 import ./sample_shop { ask, plan, two_lathes_with }
+import ./shop { LatheName }
+import ./state { State }
 
 // ## CHECK
 
@@ -32,4 +35,70 @@ test "a tool whose job is handed back is where it was last seen, and gets no war
 
   expect plan(edit shop, "TOOLS") == "OK 1\nX L1"
   expect ask(edit shop, "L1", "NEXT X") == "OK 1\nRUN A 9 STEEL 0/3"
+}
+
+// ## What's really in the turrets
+
+// A terminal only learns of a change that its own operator makes or notices.
+data Bench { lathe: LatheName, turret: Set<Text> = Set(), report: Set<Text> = Set() }
+
+fn Bench.ask_for_work(self, edit shop: State) -> Text {
+  ask(edit shop, @lathe, "NEXT {if @report.is_empty() { "-" } else { @report.keys().join(",") }}")
+}
+
+fn Bench.unload(edit self, tool: Str) {
+  @turret.swap_remove(tool)
+  @report.swap_remove(tool)
+}
+
+fn Bench.load(edit self, tool: Str, edit other: Bench) {
+  other.turret.swap_remove(tool)
+  @turret.add(tool)
+  @report.add(tool)
+}
+
+// Does as README.md tells an operator to, and returns the job that's then set up.
+fn Bench.set_up(edit self, edit shop: State, edit other: Bench) -> Text? {
+  var reply = @ask_for_work(edit shop)
+  if reply.contains("CHECK") {
+    @report = @turret
+    reply = @ask_for_work(edit shop)
+  }
+
+  var job: Text? = none
+  for line in reply.lines()[1..] {
+    match line.words().list()[..] {
+      ["RUN", name, ..] => job = name
+      ["SWAP", out, tool, ..] => {
+        @unload(out)
+        @load(tool, edit other)
+      }
+      ["UNLOAD", tool] => @unload(tool)
+      ["LOAD", tool, ..] => @load(tool, edit other)
+      else => panic("a true report got {line}")
+    }
+  }
+
+  job
+}
+
+// README.md says how a warning can be missed with a third lathe, or when a job is handed back.
+test "an operator who heeds CHECK never runs a job whose tool is in the other lathe" (seed: u64) {
+  var shop = two_lathes_with([]), rng = random.new(seed), tools_of = Map<Text, List<Text>>()
+  for tool in ["Y", "Z"] { expect plan(edit shop, "SHARE {tool}") == "OK 0" }
+
+  var here = Bench { lathe: "L1" }, there = Bench { lathe: "L2" }
+  for step in 0..100 {
+    if rng.below(2) == 0 { swap(edit here, edit there) }
+    if rng.below(3) == 0 {
+      var tools: List<Text> = ["X", "Y", "Z"]
+      rng.shuffle(edit tools)
+      tools.truncate(1 + rng.below(2))
+      expect plan(edit shop, "ADD J{step} 9 STEEL {tools.join(",")}") == "OK 0"
+      tools_of["J{step}"] = tools
+    } else if here.set_up(edit shop, edit there) is some(job) {
+      expect not tools_of[job].any(tool => there.turret.has(tool))
+      if rng.below(2) == 0 { expect ask(edit shop, here.lathe, "DONE {job}") == "OK 0" }
+    }
+  }
 }
