@@ -30,6 +30,7 @@
 15. A rushed job never waits for another just because that one needs fewer changes.
 16. Only a planner rushes a job or takes that back, and the rush stands until then, or until the job
     is done or canceled.
+17. A `NEXT` that succeeds always warns me if `TOOLS` had a tool that I reported on another lathe.
 
 ## Other rules
 - Of two due jobs, the older goes first, even if the other is rushed.
@@ -69,6 +70,7 @@
   that it was already given may not fit, so its terminal has to ask again.
 - A tool can't be made shared while two assigned jobs need it.
 - A shared tool that's mounted on an idle lathe is free for any lathe.
-- `FROM` goes by the last `NEXT` or `DONE`. So it can name a retired lathe, or miss a move that was
-  made for a job that was then handed back.
+- Where a tool was last seen goes by the last `NEXT` or `DONE`. So `FROM`, `TOOLS` and `CHECK` can
+  name a retired lathe, or miss a move that was made for a job that was then handed back.
+- `FROM` always goes by where the tool was last seen, even while `TOOLS` names the lathe that needs it.
 - A list can't name a tool twice, so a spare copy in a turret needs a name of its own.

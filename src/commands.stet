@@ -190,7 +190,7 @@ pub fn run(edit state: State, caller: Caller, command: Command) -> Text {
       caller == :terminal(asker)
         and identical(tools, reported)
         and result
-          == if found is some(work) { replies.ok(replies.work_lines(work)) } else { replies.ok() }
+          == replies.ok(replies.next_lines(found, (old state).disputed_tools(asker, reported)))
     }
   }
 
@@ -247,9 +247,8 @@ pub fn run(edit state: State, caller: Caller, command: Command) -> Text {
     :hand_back(job, which) => state.hand_back(job, which)
     :next(mounted) => {
       lathe = caller.lathe() else panic("only a terminal may ask for work")
-      if state.next_work(lathe, mounted) is some(work) {
-        return replies.ok(replies.work_lines(work))
-      }
+      disputed = state.disputed_tools(lathe, mounted)  // before the report is believed
+      return replies.ok(replies.next_lines(state.next_work(lathe, mounted), disputed))
     }
   }
 
@@ -298,10 +297,17 @@ pub fn answer(state: State, query: Query) -> Text {
     succeeds and result == replies.ok(replies.job_lines(name, job))
   }
 
+  // TOOLS shows the places that `run` checks a report against.
+  claim if query is :tools {
+    succeeds
+      and result
+        == replies.ok(state.tool_places().map(((tool, place)) => replies.tool_line(tool, place)))
+  }
+
   lines = match query {
     :lathes => state.lathes.all()
       .map(row => replies.lathe_line(row.key(), row.value(), state.job_on(row.key())?.0))
-    :tools => state.shared_tools.all().map(row => replies.tool_line(row.key(), row.value()))
+    :tools => state.tool_places().map(((tool, place)) => replies.tool_line(tool, place))
     :queue => state.queue().map(((name, job)) => replies.job_line(name, job))
     :blocked => state.blocked_jobs().map(((name, obstacle)) => replies.blocked_line(name, obstacle))
     :job(name) => replies.job_lines(name, state.job(name))

@@ -203,7 +203,8 @@ test "a job waits for a shared tool until the job that has it ends" {
   limit = each(0, 3)
   var shop = sharing_shop(["ADD J1 10 STEEL X {limit}", "ADD J2 10 STEEL x {limit}"])
   expect next_job(edit shop, "L1", "-") == "J1"
-  expect next_job(edit shop, "L2", each("-", "X")) == ""
+  (report, reply) = each(("-", "OK 0"), ("X", "OK 1\nCHECK X L1"))
+  expect ask(edit shop, "L2", "NEXT {report}") == reply
 
   (ending, changes) = each(("DONE", "LOAD X FROM L1"), ("RETURN", "LOAD X"))
   expect ask(edit shop, "L1", "{ending} J1") == "OK 0"

@@ -200,7 +200,7 @@ test "a tool is either shared or given to a second lathe, when both are tried at
     expect send("L1", "NEXT A") == "OK 1\nRUN J1 9 STEEL 0/3"
     replies =
       simulate(only: [], () => tasks.all(() => send("ann", "SHARE A"), () => send("L2", "NEXT A")))
-    expect replies is ("OK 0", "OK 0") | ("ERR tool_busy", "OK 1\nRUN J2 9 STEEL 0/3")
+    expect replies is ("OK 0", "OK 1\nCHECK A L1") | ("ERR tool_busy", "OK 1\nRUN J2 9 STEEL 0/3")
   })
 }
 

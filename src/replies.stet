@@ -3,7 +3,7 @@ import ./blocked { Obstacle }
 import ./rejection { Rejection }
 import ./setup { Setup }
 import ./shop { Diameter, Job, JobName, Lathe, LatheName, Name, Tool }
-import ./state { SharedTool, Work }
+import ./state { Work }
 
 pub fn ok(lines: [Text] = []) -> Text {
   claim result.bytes == "OK {lines.size}".bytes + lines.flat_map(line => "\n{line}".bytes)
@@ -21,9 +21,7 @@ pub fn lathe_line(name: LatheName, lathe: Lathe, job: JobName?) -> Text {
   "{name} {lathe.positions} {diameter} {names_word(lathe.materials)} {name_word(job)}"
 }
 
-pub fn tool_line(tool: Tool, shared: SharedTool) -> Text {
-  "{tool} {name_word(shared.last_seen_on)}"
-}
+pub fn tool_line(tool: Tool, place: LatheName?) -> Text { "{tool} {name_word(place)}" }
 
 pub fn job_line(name: JobName, job: Job) -> Text {
   "{name} {diameter_word(job.needs.diameter)} {job.needs.material} {job.skips}/{job.skip_limit}"
@@ -68,12 +66,27 @@ pub fn hold_lines(job: Job) -> List<Text> {
   if job.status is :assigned(lathe) { ["ASSIGNED {lathe} {job.assignment}"] } else { [] }
 }
 
-// Returns a line for the job, and then one for each tool change.
-pub fn work_lines(work: Work) -> List<Text> {
-  claim result.size == 1 + work.setup.change_count()
-  claim result[0].starts_with("RUN {work.name} ")
+// Returns a line for the job, then the warnings, and then the tool changes. With no work, there are
+// only the warnings.
+pub fn next_lines(found: Work?, disputed: [(Tool, LatheName)]) -> List<Text> {
+  spec warnings = disputed.map(((tool, lathe)) => "CHECK {tool} {lathe}")
+  claim match found {
+    some(work) => result.size > 0
+      and result[0].starts_with("RUN {work.name} ")
+      and result[1..] == warnings + change_lines(work)
+    none => result == warnings
+  }
+
+  checks = disputed.map(((tool, lathe)) => "CHECK {tool} {lathe}")
+  work = found else return checks
+  lines: List<Text> = ["RUN {job_line(work.name, work.job)}"]
+  lines + checks + change_lines(work)
+}
+
+fn change_lines(work: Work) -> List<Text> {
+  claim result.size == work.setup.change_count()
   claim every at in 0..work.setup.change_count() {
-    line = result[at + 1]
+    line = result[at]
     match (work.setup.unload.get(at), work.setup.load.get(at)) {
       (some(out), some(tool)) => line == "SWAP {out} {tool_to_load(work, tool)}"
       (some(out), none) => line == "UNLOAD {out}"
@@ -84,7 +97,7 @@ pub fn work_lines(work: Work) -> List<Text> {
 
   Setup { unload, load } = work.setup
   swaps = min(unload.size, load.size)
-  var lines: List<Text> = ["RUN {job_line(work.name, work.job)}"]
+  var lines = List<Text>()
   for i in 0..swaps { lines.push("SWAP {unload[i]} {tool_to_load(work, load[i])}") }
   for tool in unload[swaps..] { lines.push("UNLOAD {tool}") }
   for tool in load[swaps..] { lines.push("LOAD {tool_to_load(work, tool)}") }

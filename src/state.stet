@@ -16,7 +16,7 @@ const max_shared_tools = 1_000
 const max_declines_per_lathe = 100
 
 // A shared tool stays in its lathe after a job ends, so the next operator has to be told where it
-// is. This is only a hint, and doesn't decide who may use the tool.
+// is. This is only for hints and warnings, and doesn't decide who may use the tool.
 pub data SharedTool { last_seen_on: LatheName? = none }
 
 type DoneJob = Job where it.status is :done(_)
@@ -225,6 +225,47 @@ fn State.record_sighting(edit self, lathe: LatheName, mounted: Set<Tool>) {
       @shared_tools.put(tool, SharedTool { last_seen_on: none })
     }
   }
+}
+
+// Returns each shared tool, in order, with the lathe whose job needs it, or else the one that it
+// was last seen on.
+pub fn State.tool_places(self) -> List<(Tool, LatheName?)> {
+  claim every (tool, place) in result {
+    @is_shared(tool) and if place is some(lathe) { @is_placed_on(tool, lathe) }
+  }
+
+  claim if @shares_safely() {
+    every tool: Tool {
+      every lathe: LatheName {
+        if @is_placed_on(tool, lathe) { result.has((tool, some(lathe))) }
+      }
+    }
+  }
+
+  users = @shared_tool_users()
+  @shared_tools.all()
+    .to_list()
+    .map(((tool, shared)) => (tool, users.get(tool) else shared.last_seen_on))
+}
+
+// Returns each of the mounted tools that `tool_places` has on another lathe, with that lathe.
+pub fn State.disputed_tools(self, here: LatheName, mounted: Set<Tool>) -> List<(Tool, LatheName)> {
+  claim every (tool, other) in result {
+    mounted.has(tool) and other != here and @is_placed_on(tool, other)
+  }
+
+  claim if @shares_safely() {
+    every tool in mounted {
+      every other: LatheName {
+        if other != here and @is_placed_on(tool, other) { result.has((tool, other)) }
+      }
+    }
+  }
+
+  @tool_places().filter_map(((tool, place)) => {
+    other = try place
+    if other != here and mounted.has(tool) { (tool, other) } else { none }
+  })
 }
 
 fn State.find_elsewhere(self, tools: [Tool], here: LatheName) -> Map<Tool, LatheName> {
@@ -611,6 +652,7 @@ pub fn State.blocked_jobs(self) -> List<(JobName, Obstacle)> {
 
 fn State.shared_tool_users(self) -> Map<Tool, LatheName> {
   claim every tool: Tool { result.has(tool) == (@is_shared(tool) and @is_in_use(tool)) }
+  claim every tool, lathe in result { @is_needed_on(tool, lathe) }
 
   assigned = @jobs.all_by(it => it.lathe).to_list()
   var users = Map<Tool, LatheName>()
@@ -620,6 +662,8 @@ fn State.shared_tool_users(self) -> Map<Tool, LatheName> {
         == (@is_shared(tool) and any at in 0..done { assigned[at].1.needs.tools.has(tool) })
     }
 
+    invariant every tool, lathe in users { @is_needed_on(tool, lathe) }
+
     :assigned(lathe) = job.status else panic("only an assigned job is found by its lathe")
     spec earlier = users
     for tool in job.needs.tools {
@@ -627,6 +671,8 @@ fn State.shared_tool_users(self) -> Map<Tool, LatheName> {
         is_added = @is_shared(other) and job.needs.tools.has(other) and not _rest.has(other)
         users.has(other) == (earlier.has(other) or is_added)
       }
+
+      invariant every other, user in users { @is_needed_on(other, user) }
 
       if @shared_tools.has(tool) { users[tool] = lathe }
     }

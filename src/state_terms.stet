@@ -60,11 +60,14 @@ spec fn State.holds(self, name: JobName, tool: Tool) -> Bool {
   @jobs.row(name) is some(job) and job.status is :assigned(_) and job.needs.tools.has(tool)
 }
 
+spec fn State.is_needed_on(self, tool: Tool, lathe: LatheName) -> Bool {
+  any name: JobName { @holds(name, tool) and @is_on(name, lathe) }
+}
+
 // The tool is shared, and this lathe's job needs it, or no lathe's does and it was last seen here.
 pub spec fn State.is_placed_on(self, tool: Tool, lathe: LatheName) -> Bool {
   shared = @shared_tools.row(tool) else return false
-  is_needed_here = any name: JobName { @holds(name, tool) and @is_on(name, lathe) }
-  is_needed_here or (not @is_in_use(tool) and shared.last_seen_on == lathe)
+  @is_needed_on(tool, lathe) or (not @is_in_use(tool) and shared.last_seen_on == lathe)
 }
 
 // Whether `name` is a queued job that keeps the tool from those that arrived when `arrival` did.
