@@ -37,6 +37,26 @@ test "a tool whose job is handed back is where it was last seen, and gets no war
   expect ask(edit shop, "L1", "NEXT X") == "OK 1\nRUN A 9 STEEL 0/3"
 }
 
+// ## HELD
+
+test "a lathe that asks again for a job that has been held is told why, and keeps the job" {
+  var shop = two_lathes_with([])
+  expect ask(edit shop, "L2", "NEXT X") == "OK 0"
+  expect plan(edit shop, "ADD A 25 STEEL T") == "OK 0"
+  expect ask(edit shop, "L1", "NEXT T") == "OK 1\nRUN A 25 STEEL 0/3"
+  expect plan(edit shop, "HOLD A DRAWING") == "OK 1\nASSIGNED L1 1"
+  expect ask(edit shop, "L1", "NEXT X")
+    == "OK 4\nRUN A 25 STEEL 0/3\nHELD DRAWING\nCHECK X L2\nSWAP X T"
+
+  expect plan(edit shop, "RELEASE A") == "OK 0"
+  expect ask(edit shop, "L1", "NEXT T") == "OK 1\nRUN A 25 STEEL 0/3"
+  expect plan(edit shop, "HOLD A BAR") == "OK 1\nASSIGNED L1 1"
+  expect ask(edit shop, "L1", "NEXT T") == "OK 2\nRUN A 25 STEEL 0/3\nHELD BAR"
+
+  expect ask(edit shop, "L1", "DONE A") == "OK 0"
+  expect plan(edit shop, "JOB A") == "OK 1\nA 25 STEEL 0/3 T DONE L1"
+}
+
 // ## What's really in the turrets
 
 // A terminal only learns of a change that its own operator makes or notices.
