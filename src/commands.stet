@@ -202,6 +202,18 @@ pub fn run(edit state: State, caller: Caller, command: Command) -> Text {
     }
   }
 
+  // An operator whose job is held is always told so, and why.
+  claim every name: JobName {
+    if succeeds
+        and caller is :terminal(lathe)
+        and command is :next(_)
+        and state.has_one_job_per_lathe()
+        and state.is_on(name, lathe)
+        and state.saved_job(name)?.hold is some(reason) {
+      any replies.ok(lines) returned reply { result == reply and lines.has("HELD {reason}") }
+    }
+  }
+
   // An operator who reports a shared tool that the shop had on another lathe is always warned.
   claim if succeeds
       and caller is :terminal(lathe)

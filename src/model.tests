@@ -192,7 +192,8 @@ fn Model.next(edit self, lathe: Text, mounted: [Text]) -> Text {
   if @order_on(lathe) is none { @assign(machine, mounted) }
 
   order = @order_on(lathe) else return listing(checks)
-  lines: List<Text> = ["RUN {order.line()}"]
+  var lines: List<Text> = ["RUN {order.line()}"]
+  if order.hold is some(reason) { lines.push("HELD {reason}") }
   listing(lines + checks + @instructions(machine, mounted, order))
 }
 
@@ -416,7 +417,7 @@ fn follow(machine: Machine, mounted: [Text], instructions: [Str]) -> Set<Text> {
       ["SWAP", out, tool, ..] => expect turret.swap_remove(out) and turret.add(tool)
       ["UNLOAD", tool] => expect turret.swap_remove(tool)
       ["LOAD", tool, ..] => expect turret.add(tool)
-      ["CHECK", _, _] => {}
+      ["HELD", _] | ["CHECK", _, _] => {}
       else => panic("that isn't an instruction")
     }
 
