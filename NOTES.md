@@ -30,7 +30,8 @@
 15. A rushed job never waits for another just because that one needs fewer changes.
 16. Only a planner rushes a job or takes that back, and the rush stands until then, or until the job
     is done or canceled.
-17. A `NEXT` that succeeds always warns me if `TOOLS` had a tool that I reported on another lathe.
+17. A `NEXT` that succeeds always warns me if my job is held, or if `TOOLS` had a tool that I
+    reported on another lathe.
 
 ## Other rules
 - Of two due jobs, the older goes first, even if the other is rushed.

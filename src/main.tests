@@ -391,7 +391,7 @@ test "a hold outlasts a hand back and a kill, and goes when the job is canceled"
     expect send("L1", "NEXT T") == "OK 1\nRUN A 9 STEEL 0/3"
     expect send("ann", "HOLD A DRAWING") == "OK 1\nASSIGNED L1 1"
     expect send("ann", "BLOCKED") == "OK 0"
-    expect send("L1", "NEXT T") == "OK 1\nRUN A 9 STEEL 0/3"
+    expect send("L1", "NEXT T") == "OK 2\nRUN A 9 STEEL 0/3\nHELD DRAWING"
     expect send("ann", "RETURN A 1") == "OK 0"
     kill_and_start_again()
 

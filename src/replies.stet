@@ -71,15 +71,19 @@ pub fn hold_lines(job: Job) -> List<Text> {
 pub fn next_lines(found: Work?, disputed: [(Tool, LatheName)]) -> List<Text> {
   spec warnings = disputed.map(((tool, lathe)) => "CHECK {tool} {lathe}")
   claim match found {
-    some(work) => result.size > 0
-      and result[0].starts_with("RUN {work.name} ")
-      and result[1..] == warnings + change_lines(work)
+    some(work) => {
+      held: [Text] = if work.job.hold is some(reason) { ["HELD {reason}"] } else { [] }
+      result.size > 0
+        and result[0].starts_with("RUN {work.name} ")
+        and result[1..] == held + warnings + change_lines(work)
+    }
     none => result == warnings
   }
 
   checks = disputed.map(((tool, lathe)) => "CHECK {tool} {lathe}")
   work = found else return checks
-  lines: List<Text> = ["RUN {job_line(work.name, work.job)}"]
+  var lines: List<Text> = ["RUN {job_line(work.name, work.job)}"]
+  if work.job.hold is some(reason) { lines.push("HELD {reason}") }
   lines + checks + change_lines(work)
 }
 
