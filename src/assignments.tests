@@ -1,6 +1,6 @@
-// Tests that a planner's DONE or RETURN ends the assignment that was meant, and no other.
+// Tests that a request with a number ends the assignment that was meant, and no other.
 import random
-import ./sample_shop { ask, plan, shop_with }
+import ./sample_shop { ask, plan, shop_with, two_lathes_with }
 import ./shop { LatheName }
 import ./state { State }
 
@@ -87,6 +87,39 @@ test "a terminal gives no number" {
   for lathe in lathes { expect ask(edit shop, lathe, line) == "ERR bad_arguments" }
   expect ask(edit shop, "L2", "RETURN A") == "ERR not_assigned"
   expect ask(edit shop, "L1", "DONE A") == "OK 0"
+}
+
+test "a terminal's late request leaves it with the job that it has since taken again" {
+  var shop = two_lathes_with(["A 9 STEEL X"])
+  expect ask(edit shop, "L1", "NEXT X") == "OK 1\nRUN A 9 STEEL 0/3"
+  expect ask(edit shop, "L1", "RETURN A 1") == "OK 0"
+  expect ask(edit shop, "L1", "NEXT X") == "OK 1\nRUN A 9 STEEL 0/3"
+
+  for late in ["RETURN A 1", "DECLINE A CHATTER 1", "DONE A 1"] {
+    expect ask(edit shop, "L1", late) == "ERR not_assigned"
+  }
+
+  expect ask(edit shop, "L2", "RETURN A 2") == "ERR not_assigned"
+  expect ask(edit shop, "L2", "NEXT -") == "OK 0"
+  expect plan(edit shop, "JOB A") == "OK 1\nA 9 STEEL 0/3 X ASSIGNED L1 2"
+
+  for number in [2, 7] { expect ask(edit shop, "L1", "DONE A {number}") == "OK 0" }
+  expect ask(edit shop, "L2", "DONE A 2") == "ERR not_assigned"
+}
+
+test "a terminal's request with a number is refused for the first reason that applies" {
+  var shop = two_lathes_with(["A 9 STEEL T"])
+  expect ask(edit shop, "L1", "NEXT T") == "OK 1\nRUN A 9 STEEL 0/3"
+  expect ask(edit shop, "L1", "DONE A 1 1") == "ERR bad_arguments"
+  expect plan(edit shop, "RETURN A") == "ERR bad_arguments"
+  expect ask(edit shop, "L1", "DECLINE A - ONE") == "ERR bad_name"
+  expect ask(edit shop, "L1", "RETURN Z ONE") == "ERR bad_number"
+  expect plan(edit shop, "DECLINE A CHATTER ONE") == "ERR bad_number"
+  expect plan(edit shop, "DECLINE A CHATTER 1") == "ERR not_allowed"
+  expect ask(edit shop, "L1", "RETURN Z 1") == "ERR no_such_job"
+
+  expect ask(edit shop, "L1", "DECLINE A CHATTER 1") == "OK 0"
+  expect plan(edit shop, "JOB A") == "OK 2\nA 9 STEEL 0/3 T QUEUED\nDECLINED L1 CHATTER"
 }
 
 // ## Any delay, and any number of repeats

@@ -357,6 +357,26 @@ test "of planners who hand back a job at once, one does, and a lathe that takes 
   })
 }
 
+test "whenever a request from a terminal's old connection arrives, the lathe keeps its new job" {
+  with_server(() => {
+    open_shop(["A 9 STEEL X"])
+    expect send("old", "TERMINAL Secret-of-lathe-L1") == "OK 0"
+    expect send("old", "NEXT -") == run_a
+    (late, (repeat, work)) = simulate(
+      only: [],
+      () => tasks.all(
+        () => send("old", "RETURN A 1"),
+        () => (send("L1", "RETURN A 1"), send("L1", "NEXT -")),
+      ),
+    )
+
+    expect (late, repeat) is ("OK 0", "ERR not_assigned") | ("ERR not_assigned", "OK 0")
+    expect work == run_a
+    expect send("old", "RETURN A 1") == "ERR not_assigned"
+    expect status_of_a("ann") == "ASSIGNED L1 2"
+  })
+}
+
 // ## Holds and declines
 
 // Afterwards the planner is on the connection "after".
