@@ -125,17 +125,17 @@ test "a terminal's request with a number is refused for the first reason that ap
 // ## Any delay, and any number of repeats
 
 // A lathe's time with a job, known by the step at which it began.
-data Spell { job: Text, began: Int }
+data Spell { lathe: LatheName, job: Text, began: Int }
 
-// A line that a planner wrote during a spell, to end it.
+// A line that was written during a spell, to end it.
 data Letter { line: Text, spell: Spell }
 
 fn line_to_end(edit shop: State, command: Str, job: Str) -> Text {
   ["ASSIGNED", _, number] = status(edit shop, job).words().list() else panic("it's assigned")
-  "{command} {job} {number}"
+  if command == "DECLINE" { "DECLINE {job} WHY {number}" } else { "{command} {job} {number}" }
 }
 
-test "a planner's request ends the assignment that it was written for, and no other" (seed: u64) {
+test "a numbered request ends the assignment that it was written for, and no other" (seed: u64) {
   var shop = shop_with(["SHARE X"]), rng = random.new(seed)
   for lathe in lathes { expect plan(edit shop, "LATHE {lathe} 4 32 STEEL") == "OK 0" }
 
@@ -144,11 +144,11 @@ test "a planner's request ends the assignment that it was written for, and no ot
     lathe = lathes[rng.below(lathes.size)]
     job = "J{step / 50 + rng.below(3)}"  // Names are used again, but done jobs don't use them up.
     ending = if rng.below(6) == 0 { "DONE" } else { "RETURN" }
-    match rng.below(10) {
+    match rng.below(13) {
       0 => _ = plan(edit shop, "ADD {job} 9 STEEL {if rng.below(2) == 0 { "X" } else { "T" }}")
       1 => _ = plan(edit shop, "CANCEL {job}")
       2..=3 => if ask(edit shop, lathe, "NEXT -").words().get(3) is some(given) {
-        _ = spells.get_or_insert(lathe, Spell { job: given, began: step })
+        _ = spells.get_or_insert(lathe, Spell { lathe, job: given, began: step })
       }
       4 => if spells.swap_remove(lathe) is some(spell) {
         expect ask(edit shop, lathe, "{ending} {spell.job}") == "OK 0"
@@ -156,9 +156,19 @@ test "a planner's request ends the assignment that it was written for, and no ot
       5..=6 => if spells.get(lathe) is some(spell) {
         letters.push(Letter { line: line_to_end(edit shop, ending, spell.job), spell })
       }
-      else => if rng.choice(letters) is some(letter) {
+      7 => if spells.get(lathe) is some(spell) {
+        letters.push(Letter { line: line_to_end(edit shop, "DECLINE", spell.job), spell })
+      }
+      8..=10 => if rng.choice(letters) is some(letter) {
         _ = plan(edit shop, letter.line)
-        spells.retain((_, spell) => spell != letter.spell)
+        if not letter.line.starts_with("DECLINE") {
+          spells.retain((_, spell) => spell != letter.spell)
+        }
+      }
+      else => if rng.choice(letters) is some(letter) {
+        sender = if rng.below(2) == 0 { letter.spell.lathe } else { lathe }
+        _ = ask(edit shop, sender, letter.line)
+        if sender == letter.spell.lathe { spells.retain((_, spell) => spell != letter.spell) }
       }
     }
 

@@ -117,8 +117,8 @@ fn Model.hold(edit self, job: Str, reason: Text?) -> Text {
   "OK 0"
 }
 
-fn Model.decline(edit self, lathe: Text, job: Str, reason: Text) -> Text {
-  reply = @end(lathe, "RETURN", job, none)
+fn Model.decline(edit self, lathe: Text, job: Str, reason: Text, number: Int?) -> Text {
+  reply = @end(lathe, "RETURN", job, number)
   if reply == "OK 0" { @declines.push(Decline { job, lathe, reason }) }
   reply
 }
@@ -142,7 +142,7 @@ fn Model.rush(edit self, terminal: Text?, command: Str, job: Str) -> Text {
 
 // `command` is DONE or RETURN, and `terminal` is none for a planner.
 fn Model.end(edit self, terminal: Text?, command: Str, job: Str, number: Int?) -> Text {
-  if (terminal is none) == (number is none) { return "ERR bad_arguments" }
+  if terminal is none and number is none { return "ERR bad_arguments" }
   if @finished.first_where(order => order.name == job) is some(order) {
     is_repeat = command == "DONE" and (terminal is none or terminal == order.lathe)
     return if is_repeat { "OK 0" } else { "ERR not_assigned" }
@@ -386,6 +386,15 @@ fn Day.some_job(edit self) -> Text {
 // This is 0, or the number of a recent assignment or of the next.
 fn Day.some_number(edit self) -> Int { max(@model.given_out.size + 1 - @rng.below(5), 0) }
 
+// This is what a terminal gives for its own job: no number or the right one, and seldom any other.
+fn Day.number_for_own(edit self, job: Str) -> Int? {
+  match @rng.below(8) {
+    0 => @some_number()
+    1..=3 => @model.number_of(job)
+    else => none
+  }
+}
+
 fn Day.add_order(edit self, name: Text) {
   diameter = 10 + 10 * @rng.below(3)
   material = if @rng.below(4) == 0 { "BRASS" } else { "STEEL" }
@@ -433,6 +442,11 @@ fn Day.end_work(edit self, terminal: Text?, command: Str, job: Str, number: Int?
   @check(terminal, "JOB {job}", @model.details(job))
 }
 
+fn Day.decline(edit self, lathe: Text, job: Str, reason: Text, number: Int?) {
+  line = if number is some(named) { "{job} {reason} {named}" } else { "{job} {reason}" }
+  @check(lathe, "DECLINE {line}", @model.decline(lathe, job, reason, number))
+}
+
 // A job is added, or a lathe asks for work or ends its own.
 fn Day.take_usual_step(edit self) {
   machine = @rng.choice(@model.machines) else return
@@ -443,7 +457,8 @@ fn Day.take_usual_step(edit self) {
     }
     3..=7 => @ask_for_work(machine.name, @some_tools(@rng.below(machine.positions + 1)))
     else => if @model.order_on(machine.name) is some(order) {
-      @end_work(machine.name, if @rng.below(4) == 0 { "RETURN" } else { "DONE" }, order.name)
+      command = if @rng.below(4) == 0 { "RETURN" } else { "DONE" }
+      @end_work(machine.name, command, order.name, @number_for_own(order.name))
     }
   }
 }
@@ -483,9 +498,9 @@ fn Day.take_step_aside(edit self) {
     0..=1 => @check(none, "HOLD {job} {reason}", @model.hold(job, reason))
     2..=4 => @check(none, "RELEASE {job}", @model.hold(job, none))
     5..=7 => @check(none, "RELEASE {job} {lathe}", @model.lift_decline(job, lathe))
-    8 => @check(lathe, "DECLINE {job} {reason}", @model.decline(lathe, job, reason))
+    8 => @decline(lathe, job, reason, if @rng.below(2) == 0 { @some_number() } else { none })
     else => if @model.order_on(lathe) is some(own) {
-      @check(lathe, "DECLINE {own.name} {reason}", @model.decline(lathe, own.name, reason))
+      @decline(lathe, own.name, reason, @number_for_own(own.name))
     }
   }
 
