@@ -16,8 +16,8 @@
    connection drops or the server crashes. Only a planner can cancel it, and only while it's queued.
 7. My job keeps the needs, the place in the queue and the skip limit that it was added with.
 8. Only a planner can change a lathe, or say which tools are shared.
-9. However late or often a planner's `DONE` or `RETURN` arrives, it ends no assignment but the one
-   that it names.
+9. However late or often a request that gives a number arrives, it ends no assignment but the one
+   that it names, whoever sends it. A planner has to give one.
 10. A planner can always confirm or hand back an assigned job, by the number that `JOB` shows.
 11. No assignment's number is given twice, even after a crash, or when a canceled job's name is used
     again.
@@ -62,8 +62,9 @@
 - A job that's handed back has its old place in the queue, and keeps its skips.
 - A planner may confirm or hand back any lathe's job, in case its terminal is down. That frees the
   job's shared tools, so the lathe has to have stopped.
-- `DONE` or `RETURN` gets `ERR bad_arguments` if a planner gives no number, or a terminal gives one,
-  whatever else is wrong with it. The number is read as a skip limit is.
+- A planner's `DONE` or `RETURN` with no number gets `ERR bad_arguments`, whatever else is wrong with
+  it. An assignment's number is read as a skip limit is, and `bad_number` comes just after `bad_name`.
+- A `DECLINE` with the wrong number gets `ERR not_assigned`, even if the lathe's declines are used up.
 - A canceled job's name can be used again.
 - A job that no lathe fits is refused. If its last lathe is later retired or changed, it stays
   queued, but gets no skips and reserves no tools.

@@ -81,10 +81,16 @@ test "a planner has to give a known job and its number" {
   expect status(edit shop, "A") == "ASSIGNED L1 1"
 }
 
-test "a terminal gives no number" {
+test "a terminal needn't give a number, and can't end another lathe's assignment with one" {
   var shop = shop_with_a_on_l1()
-  line = "{each("RETURN", "DONE")} {each("A 1", "A L1", "Z 1", "- 1")}"
-  for lathe in lathes { expect ask(edit shop, lathe, line) == "ERR bad_arguments" }
+  (arguments, reason) = each(
+    ("A 1", "not_assigned"),
+    ("A L1", "bad_number"),
+    ("Z 1", "no_such_job"),
+    ("- 1", "bad_name"),
+    ("- L1", "bad_name"),
+  )
+  expect ask(edit shop, "L2", "{each("RETURN", "DONE")} {arguments}") == "ERR {reason}"
   expect ask(edit shop, "L2", "RETURN A") == "ERR not_assigned"
   expect ask(edit shop, "L1", "DONE A") == "OK 0"
 }

@@ -63,6 +63,25 @@ pub fn run(edit state: State, caller: Caller, command: Command) -> Text {
     }
   }
 
+  // The same goes for a terminal, which may only confirm a job that's done if its own lathe did it.
+  claim if caller is :terminal(lathe) and number_given(command) is some((name, number)) {
+    was = (old state).saved_job(name)
+    if was?.status != :assigned(lathe) or was?.assignment != number {
+      is_confirming = command is :confirm(_, :on_lathe(own, _)) and own == lathe
+      identical(state, old state) and succeeds == (is_confirming and was?.status == :done(lathe))
+    }
+  }
+
+  // Whenever it arrives and whoever sends it, a request that gives a number leaves every other
+  // assignment just as it was.
+  claim every name: JobName {
+    if number_given(command) is some((named, number))
+        and (old state).saved_job(name) is some(job)
+        and (name != named or job.assignment != number) {
+      identical(state.saved_job(name), some(job))
+    }
+  }
+
   // No operator is newly given a job that's held, or that their lathe has declined.
   claim every name: JobName {
     if (old state).saved_job(name) is some(was)
@@ -92,7 +111,7 @@ pub fn run(edit state: State, caller: Caller, command: Command) -> Text {
       now = state.saved_job(name)
       standing = now?.declines.get(lathe)
       if succeeds
-          and command is :decline(named, reason)
+          and command is :decline(named, reason, _)
           and named == name
           and caller == :terminal(lathe) {
         was?.status == :assigned(lathe) and now?.status == :queued and standing == reason
@@ -248,9 +267,9 @@ pub fn run(edit state: State, caller: Caller, command: Command) -> Text {
       return replies.ok(replies.hold_lines(state.job(job)))
     }
     :lift_hold(job) => state.set_hold(job, none)
-    :decline(job, reason) => {
+    :decline(job, reason, number) => {
       lathe = caller.lathe() else panic("only a terminal may decline a job")
-      state.decline(job, lathe, reason)
+      state.decline(job, lathe, number, reason)
     }
     :lift_decline(job, lathe) => state.lift_decline(job, lathe)
     :rush(job) => state.set_rush(job, true)
@@ -280,7 +299,8 @@ spec fn asks_for_move(
     (some(:queued), some(:assigned(lathe))) => caller == :terminal(lathe) and command is :next(_)
     (some(:assigned(lathe)), some(:queued)) => match command {
       :hand_back(job, which) => job == name and names_assignment(caller, which, was)
-      :decline(job, _) => job == name and caller == :terminal(lathe)
+      :decline(job, _, number) =>
+        job == name and names_assignment(caller, :on_lathe(lathe, number), was)
       else => false
     }
     (some(:assigned(_)), some(:done(_))) =>
@@ -299,7 +319,20 @@ spec fn names_assignment(caller: Caller, which: AssignmentRef, job: Job?) -> Boo
   some(Job { status: :assigned(lathe), assignment, .. }) = job else return false
   match caller {
     :planner => which == :numbered(assignment)
-    :terminal(own) => own == lathe and which == :on_lathe(own)
+    :terminal(own) =>
+      own == lathe and (which == :on_lathe(own, none) or which == :on_lathe(own, assignment))
+  }
+}
+
+// The job and the number of a request that gives one.
+spec fn number_given(command: Command) -> (JobName, Int)? {
+  match command {
+    :confirm(job, which) | :hand_back(job, which) => match which {
+      :numbered(number) | :on_lathe(_, some(number)) => (job, number)
+      :on_lathe(_, none) => none
+    }
+    :decline(job, _, some(number)) => (job, number)
+    else => none
   }
 }
 

@@ -60,6 +60,8 @@ test "a lathe has at most 100 declines standing" {
 
   expect ask(edit shop, "L1", "NEXT T") == "OK 1\nRUN J101 9 STEEL 0/3"
   expect ask(edit shop, "L1", "DECLINE J101 WHY") == "ERR full"
+  expect ask(edit shop, "L1", "DECLINE J101 WHY 101") == "ERR full"
+  expect ask(edit shop, "L1", "DECLINE J101 WHY 100") == "ERR not_assigned"
   expect ask(edit shop, "L1", "DECLINE J100 WHY") == "ERR not_assigned"
   expect plan(edit shop, "JOB J101") == "OK 1\nJ101 9 STEEL 0/3 T ASSIGNED L1 101"
 
@@ -81,7 +83,8 @@ test "a refused DECLINE, or RELEASE of one, gets the first reason that applies" 
 
   (line, to_planner, to_terminal) = each(
     ("DECLINE -", "bad_arguments", "bad_arguments"),
-    ("DECLINE A NO BAR", "bad_arguments", "bad_arguments"),
+    ("DECLINE A NO BAR 2", "bad_arguments", "bad_arguments"),
+    ("DECLINE A NO BAR", "bad_number", "bad_number"),
     ("DECLINE A -", "bad_name", "bad_name"),
     ("DECLINE Z WHY", "not_allowed", "no_such_job"),
     ("DECLINE A WHY", "not_allowed", "not_assigned"),

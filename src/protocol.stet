@@ -23,7 +23,7 @@ pub type Command =
   | cancel(job: JobName)
   | hold(job: JobName, reason: Reason)
   | lift_hold(job: JobName)
-  | decline(job: JobName, reason: Reason)
+  | decline(job: JobName, reason: Reason, number: Size?)
   | lift_decline(job: JobName, lathe: LatheName)
   | rush(job: JobName)
   | unrush(job: JobName)
@@ -70,20 +70,21 @@ pub fn parse(terminal: LatheName?, line: [u8]) -> Request {
     ["CANCEL", job] => :command(:cancel(parse_name(job)))
     ["HOLD", job, reason] => :command(:hold(parse_name(job), parse_name(reason)))
     ["RELEASE", job] => :command(:lift_hold(parse_name(job)))
-    ["DECLINE", job, reason] => :command(:decline(parse_name(job), parse_name(reason)))
+    ["DECLINE", job, reason] => :command(:decline(parse_name(job), parse_name(reason), none))
+    ["DECLINE", job, reason, number] =>
+      :command(:decline(parse_name(job), parse_name(reason), parse_number(number)))
     ["RELEASE", job, lathe] => :command(:lift_decline(parse_name(job), parse_name(lathe)))
     ["RUSH", job] => :command(:rush(parse_name(job)))
     ["UNRUSH", job] => :command(:unrush(parse_name(job)))
     ["NEXT", "-"] => :command(:next(Set()))
     ["NEXT", mounted] => :command(:next(parse_names(mounted, shop.max_positions)))
     ["DONE", job] if terminal is some(lathe) =>
-      :command(:confirm(parse_name(job), :on_lathe(lathe)))
-    ["DONE", job, number] if terminal is none =>
-      :command(:confirm(parse_name(job), :numbered(parse_number(number))))
+      :command(:confirm(parse_name(job), :on_lathe(lathe, none)))
+    ["DONE", job, number] => :command(:confirm(parse_name(job), parse_assignment(terminal, number)))
     ["RETURN", job] if terminal is some(lathe) =>
-      :command(:hand_back(parse_name(job), :on_lathe(lathe)))
-    ["RETURN", job, number] if terminal is none =>
-      :command(:hand_back(parse_name(job), :numbered(parse_number(number))))
+      :command(:hand_back(parse_name(job), :on_lathe(lathe, none)))
+    ["RETURN", job, number] =>
+      :command(:hand_back(parse_name(job), parse_assignment(terminal, number)))
     ["LATHES"] => :query(:lathes)
     ["TOOLS"] => :query(:tools)
     ["QUEUE"] => :query(:queue)
@@ -114,6 +115,11 @@ fn parse_needs(diameter: Str, material: Str, tools: Str) -> Needs {
     material: parse_name(material),
     tools: parse_names(tools, shop.max_positions),
   }
+}
+
+fn parse_assignment(terminal: LatheName?, word: Str) -> AssignmentRef {
+  number = parse_number(word)
+  if terminal is some(lathe) { :on_lathe(lathe, number) } else { :numbered(number) }
 }
 
 fn parse_number(word: Str) -> Size {

@@ -55,10 +55,15 @@ pub data Job {
 // A job that's due may not be passed over again.
 pub fn Job.is_due(self) -> Bool { @skips == @skip_limit }
 
-// How a DONE or a RETURN says which of a job's assignments it's for. A planner gives the number,
-// and a terminal means the one on its own lathe.
-pub type AssignmentRef = numbered(Size) | on_lathe(LatheName)
+// How a request says which of a job's assignments it ends. A planner gives the number. A terminal
+// means one on its own lathe, and may give the number too.
+pub type AssignmentRef = numbered(Size) | on_lathe(lathe: LatheName, number: Size?)
 
-pub fn AssignmentRef.matches(self, lathe: LatheName, number: Size) -> Bool {
-  self == :numbered(number) or self == :on_lathe(lathe)
+// Whether the job is assigned, and this means that assignment.
+pub fn AssignmentRef.matches(self, job: Job) -> Bool {
+  :assigned(owner) = job.status else return false
+  match self {
+    :numbered(number) => number == job.assignment
+    :on_lathe(lathe, number) => lathe == owner and (number is none or number == job.assignment)
+  }
 }

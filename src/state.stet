@@ -514,12 +514,11 @@ fn State.count_skips(edit self, names: Set<JobName>) {
   }
 }
 
-// Confirming a job again changes nothing. Its lathe may do that, and so may a planner, by any
-// number.
+// Confirming a job again changes nothing. Its lathe or a planner may do that, by any number.
 pub fn State.confirm(edit self, name: JobName, which: AssignmentRef) {
   job = @job(name)
   match job.status {
-    :assigned(lathe) if which.matches(lathe, job.assignment) => {
+    :assigned(lathe) if which.matches(job) => {
       @jobs.remove(name)
       @done_jobs.insert(name, Job {
         ..job,
@@ -531,7 +530,7 @@ pub fn State.confirm(edit self, name: JobName, which: AssignmentRef) {
 
       @record_sighting(lathe, job.needs.tools)
     }
-    :done(lathe) if which is :numbered(_) or which == :on_lathe(lathe) => {}
+    :done(lathe) if which is :numbered(_) or (which is :on_lathe(own, _) and own == lathe) => {}
     else => fail Rejection.not_assigned
   }
 }
@@ -539,8 +538,7 @@ pub fn State.confirm(edit self, name: JobName, which: AssignmentRef) {
 // The job goes back to its old place in the queue, and keeps its skips.
 pub fn State.hand_back(edit self, name: JobName, which: AssignmentRef) {
   job = @job(name)
-  :assigned(lathe) = job.status else fail Rejection.not_assigned
-  if not which.matches(lathe, job.assignment) { fail Rejection.not_assigned }
+  if not which.matches(job) { fail Rejection.not_assigned }
   @jobs.put(name, Job { ..job, status: :queued })
 }
 
@@ -553,10 +551,11 @@ pub fn State.set_hold(edit self, name: JobName, hold: Reason?) {
 }
 
 // Hands back the lathe's job, which it then isn't given again.
-pub fn State.decline(edit self, name: JobName, lathe: LatheName, reason: Reason) {
-  if @job(name).status != :assigned(lathe) { fail Rejection.not_assigned }
+pub fn State.decline(edit self, name: JobName, lathe: LatheName, number: Size?, reason: Reason) {
+  which: AssignmentRef = :on_lathe(lathe, number)
+  if not which.matches(@job(name)) { fail Rejection.not_assigned }
   if @jobs_declined_by(lathe).size >= max_declines_per_lathe { fail Rejection.full }
-  @hand_back(name, :on_lathe(lathe))
+  @hand_back(name, which)
   _ = @jobs.update(name, job => { job.declines[lathe] = reason })
 }
 
