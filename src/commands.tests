@@ -1,5 +1,5 @@
 import tasks
-import ./sample_shop { ask, plan, shop_with }
+import ./sample_shop { ask, plan, shop_with, two_lathes_with }
 import ./shop { LatheName }
 
 // ## Planning
@@ -87,6 +87,21 @@ test "a job stays with its lathe" {
   expect plan(edit shop, "RETIRE L1") == "ERR lathe_busy"
   expect plan(edit shop, "LATHE L1 2 9 STEEL") == "ERR lathe_busy"
   expect plan(edit shop, "LATHES") == "OK 2\nL1 2 20 STEEL J1\nL2 2 20 STEEL J2"
+}
+
+test "a lathe can't lose positions until its job ends, though it can be changed in other ways" {
+  var shop = two_lathes_with(["A 9 STEEL T"])
+  expect ask(edit shop, "L1", "NEXT U,V") == "OK 2\nRUN A 9 STEEL 0/3\nLOAD T"
+  expect plan(edit shop, "LATHE L1 2 40 STEEL") == "ERR lathe_busy"
+  expect plan(edit shop, "LATHES") == "OK 2\nL1 3 32 STEEL A\nL2 3 20 STEEL -"
+
+  expect plan(edit shop, "LATHE L1 3 12 STEEL") == "OK 0"
+  expect plan(edit shop, "LATHE L1 4 32 STEEL") == "OK 0"
+  expect plan(edit shop, "LATHE L1 3 32 STEEL") == "ERR lathe_busy"
+  expect plan(edit shop, "LATHE L2 2 20 STEEL") == "OK 0"
+
+  expect ask(edit shop, "L1", "RETURN A") == "OK 0"
+  expect plan(edit shop, "LATHE L1 2 32 STEEL") == "OK 0"
 }
 
 test "a confirmed job is never run again" {

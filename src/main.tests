@@ -204,6 +204,18 @@ test "a tool is either shared or given to a second lathe, when both are tried at
   })
 }
 
+test "a lathe either loses a position or is told to fill it, when both are tried at once" {
+  with_server(() => {
+    open_shop(["A 9 STEEL T"])
+    replies = simulate(
+      only: [],
+      () => tasks.all(() => send("ann", "LATHE L1 2 20 STEEL"), () => send("L1", "NEXT U,V")),
+    )
+    expect replies == ("OK 0", "OK 2\nRUN A 9 STEEL 0/3\nSWAP V T")
+      or replies == ("ERR lathe_busy", "OK 2\nRUN A 9 STEEL 0/3\nLOAD T")
+  })
+}
+
 test "assignments and skips outlast a dropped connection, a long wait and a power failure" {
   with_server(() => {
     open_shop(["OLD 9 STEEL X,B 1", "NEW 9 STEEL X"])
