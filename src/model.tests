@@ -61,7 +61,11 @@ fn Model.has_machine_for(self, order: Order) -> Bool {
 }
 
 fn Model.set_lathe(edit self, machine: Machine) -> Text {
-  if @order_on(machine.name) is some(held) and not machine.fits(held) { return "ERR lathe_busy" }
+  if @order_on(machine.name) is some(held) {
+    shrinks = @machines.any(was => was.name == machine.name and was.positions > machine.positions)
+    if shrinks or not machine.fits(held) { return "ERR lathe_busy" }
+  }
+
   @machines.retain(other => other.name != machine.name)
   @machines.push(machine)
   "OK 0"

@@ -95,6 +95,14 @@ pub State is saved_state.Stored {
     kept_aside = tx.keeps_rule("a job isn't given out against a hold or a decline", stays_aside)
     proved require kept_aside
 
+    // A setup may fill every position, so it's not enough that the job's own tools still fit.
+    has_room = after.lathes.all_changes(
+      before.lathes,
+      (name, was, now) => after.job_on(name) is none or not loses_positions(was, now),
+    )
+    kept_room = tx.keeps_rule("a lathe loses no positions while it has a job", has_room)
+    proved require kept_room
+
     // This can be broken from either side, by saving a job or by changing or removing a lathe.
     jobs_fit = after.jobs.all_changes(before.jobs, (_, _, job) => after.suits_its_lathe(job))
       and after.lathes.all_changes(
@@ -157,6 +165,11 @@ fn respects_marks(was: Job?, now: Job?) -> Bool {
   (some(earlier), some(later)) = (was, now) else return true
   (:queued, :assigned(lathe)) = (earlier.status, later.status) else return true
   earlier.hold is none and not earlier.declines.has(lathe)
+}
+
+fn loses_positions(was: Lathe?, now: Lathe?) -> Bool {
+  (some(earlier), some(later)) = (was, now) else return false
+  later.positions < earlier.positions
 }
 
 fn State.suits_its_lathe(self, job: Job?) -> Bool {

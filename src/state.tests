@@ -200,3 +200,10 @@ test "a lathe can't be removed from under its job, or stop fitting it" {
   expect rule_broken_by_lathe("L1", lathe => { lathe.max_diameter = 8 }) == rule
   expect rule_broken_by_lathe("L1", lathe => { lathe.materials = Set() }) == rule
 }
+
+test "only an idle lathe can lose positions, even if a busy one's job would still fit" {
+  expect rule_broken_by_lathe("L1", lathe => { lathe.positions = 1 })
+    == "a lathe loses no positions while it has a job"
+  expect rule_broken_by_lathe("L1", lathe => { lathe.positions = 3 }) == none
+  expect rule_broken_by_lathe("L2", lathe => { lathe.positions = 1 }) == none
+}
