@@ -32,6 +32,7 @@
     is done or canceled.
 17. A `NEXT` that succeeds always warns me if my job is held, or if `TOOLS` had a tool that I
     reported on another lathe.
+18. My lathe never loses positions while it has a job.
 
 ## Other rules
 - Of two due jobs, the older goes first, even if the other is rushed.
@@ -68,8 +69,6 @@
 - A canceled job's name can be used again.
 - A job that no lathe fits is refused. If its last lathe is later retired or changed, it stays
   queued, but gets no skips and reserves no tools.
-- A lathe can't be changed so that its current job no longer fits. If it loses positions, the swaps
-  that it was already given may not fit, so its terminal has to ask again.
 - A tool can't be made shared while two assigned jobs need it.
 - A shared tool that's mounted on an idle lathe is free for any lathe.
 - Where a tool was last seen goes by the last `NEXT` or `DONE`. So `FROM`, `TOOLS` and `CHECK` can

@@ -13,7 +13,7 @@ pub type Rejection =
   | no_such_job
   | job_exists
   | no_lathe_fits  // No lathe takes this diameter, material and number of tools.
-  | lathe_busy     // The lathe has a job, and couldn't run it after this.
+  | lathe_busy     // The lathe has a job, and would lose positions or couldn't run it after this.
   | not_queued
   | not_assigned    // The job isn't assigned, or not to this lathe or under this number.
   | too_many_tools  // More tools were reported than the lathe has positions.

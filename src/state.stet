@@ -193,7 +193,11 @@ fn State.has_tool_conflict(self) -> Bool {
 // Adds a lathe, or replaces what's known about it.
 pub fn State.set_lathe(edit self, name: LatheName, lathe: Lathe) {
   if not @lathes.has(name) and @lathes.size() >= max_lathes { fail Rejection.full }
-  if @job_on(name) is some((_, job)) and not lathe.fits(job.needs) { fail Rejection.lathe_busy }
+  if @job_on(name) is some((_, job)) {
+    has_fewer_positions = @lathes.get(name) is some(was) and lathe.positions < was.positions
+    if has_fewer_positions or not lathe.fits(job.needs) { fail Rejection.lathe_busy }
+  }
+
   @lathes.put(name, lathe)
 }
 
