@@ -66,7 +66,7 @@
 - A planner's `DONE` or `RETURN` with no number gets `ERR bad_arguments`, whatever else is wrong with
   it. An assignment's number is read as a skip limit is, and `bad_number` comes just after `bad_name`.
 - A `DECLINE` with the wrong number gets `ERR not_assigned`, even if the lathe's declines are used up.
-- A canceled job's name can be used again.
+- A canceled job's name can be used again, even by a late repeat of its own `ADD`.
 - A job that no lathe fits is refused. If its last lathe is later retired or changed, it stays
   queued, but gets no skips and reserves no tools.
 - A tool can't be made shared while two assigned jobs need it.

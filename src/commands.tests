@@ -16,6 +16,14 @@ test "the queue lists jobs oldest first" {
   expect plan(edit shop, "QUEUE") == "OK 1\nY 4.7625 STEEL 0/0"
 }
 
+test "a repeated ADD is refused until its job is canceled, and then queues it again" {
+  var shop = two_lathes_with(["A 9 STEEL U"])
+  expect plan(edit shop, "ADD A 9 STEEL U") == "ERR job_exists"
+  expect plan(edit shop, "CANCEL A") == "OK 0"
+  expect plan(edit shop, "ADD A 9 STEEL U") == "OK 0"
+  expect plan(edit shop, "QUEUE") == "OK 1\nA 9 STEEL 0/3"
+}
+
 test "a job that no one lathe fits is refused" {
   var shop = shop_with(["LATHE L1 2 20 STEEL", "LATHE L2 3 10 BRASS"])
   needs = each("20.0001 STEEL A", "11 BRASS A", "5 STEEL A,B,C", "5 STEAL A")
