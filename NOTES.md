@@ -1,10 +1,5 @@
 # Notes
 
-## Open questions
-- Should a rush outrank a skip limit? The ticket for `RUSH` says that an idle lathe that's capable
-  of a rushed job gets it, but rule 2 promises that lathe to a job that's due, and the ticket
-  doesn't lift that. So for now a lathe that's capable of both gets the due job, whichever is older.
-
 ## Rules that must always hold
 1. My lathe is never given a job that it can't run, or a setup with more tools than it has positions.
 2. My job is never passed over more often than its skip limit. At the limit, it goes to the next
@@ -27,7 +22,8 @@
     waiting, keeps its place and gains no skips.
 14. A queued job is missing from `BLOCKED` exactly when some lathe fits it and hasn't declined it, it
     isn't held, and none of its shared tools is in use or reserved against it.
-15. A rushed job never waits for another just because that one needs fewer changes.
+15. A rushed job never waits for another just because that one needs fewer changes. But a rush
+    doesn't outrank a skip limit: a lathe that's capable of both gets the due job, whichever is older.
 16. Only a planner rushes a job or takes that back, and the rush stands until then, or until the job
     is done or canceled.
 17. A `NEXT` that succeeds always warns me if my job is held, or if `TOOLS` had a tool that I

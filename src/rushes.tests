@@ -125,6 +125,16 @@ test "a job that's due goes ahead of a rushed one, whichever is older, unless it
   expect ask(edit shop, "L1", "NEXT T") == "OK 1\nRUN {left}"
 }
 
+test "a rushed job that has reused a canceled name still waits for a younger one that's due" {
+  var shop = two_lathes_with(["A 9 STEEL U"])
+  for line in ["CANCEL A", "ADD A 9 STEEL U", "RUSH A", "ADD B 9 STEEL T 0"] {
+    expect plan(edit shop, line) == "OK 0"
+  }
+
+  expect ask(edit shop, "L1", "NEXT U") == "OK 2\nRUN B 9 STEEL 0/0\nLOAD T"
+  expect plan(edit shop, "QUEUE") == "OK 1\nA 9 STEEL 1/3"
+}
+
 test "of two due jobs the older goes first, even if the other is rushed" {
   var shop = two_lathes_with(["A 9 STEEL U 0", "B 9 STEEL T 0"])
   expect plan(edit shop, "RUSH B") == "OK 0"
