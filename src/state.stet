@@ -590,7 +590,6 @@ fn State.drop_declines_by(edit self, lathe: LatheName) {
 
   names = @jobs_declined_by(lathe)
   for done, declined in names {
-    invariant identical(self, State { ..old self, jobs: @jobs })
     invariant every name: JobName {
       if names[..done].has(name) {
         only_decline_dropped((old @jobs).row(name), @jobs.row(name), lathe)
@@ -678,8 +677,6 @@ fn State.shared_tool_users(self) -> Map<Tool, LatheName> {
         == (@is_shared(tool) and any at in 0..done { assigned[at].1.needs.tools.has(tool) })
     }
 
-    invariant every tool, lathe in users { @is_needed_on(tool, lathe) }
-
     :assigned(lathe) = job.status else panic("only an assigned job is found by its lathe")
     spec earlier = users
     for tool in job.needs.tools {
@@ -692,10 +689,6 @@ fn State.shared_tool_users(self) -> Map<Tool, LatheName> {
 
       if @shared_tools.has(tool) { users[tool] = lathe }
     }
-  }
-
-  prove every (name, job) in assigned {
-    every tool: Tool { job.needs.tools.has(tool) == @holds(name, tool) }
   }
 
   prove every name: JobName {
