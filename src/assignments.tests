@@ -128,6 +128,18 @@ test "a terminal's request with a number is refused for the first reason that ap
   expect plan(edit shop, "JOB A") == "OK 2\nA 9 STEEL 0/3 T QUEUED\nDECLINED L1 CHATTER"
 }
 
+test "nobody can confirm a job that has been handed back, even by its last number" {
+  var shop = two_lathes_with(["A 9 STEEL T"])
+  expect ask(edit shop, "L1", "NEXT T") == "OK 1\nRUN A 9 STEEL 0/3"
+  expect plan(edit shop, "RETURN A 1") == "OK 0"
+  expect ask(edit shop, "L1", "DONE A 1") == "ERR not_assigned"
+  expect plan(edit shop, "DONE A 1") == "ERR not_assigned"
+  expect plan(edit shop, "JOB A") == "OK 1\nA 9 STEEL 0/3 T QUEUED"
+
+  expect plan(edit shop, "CANCEL A") == "OK 0"
+  expect ask(edit shop, "L1", "DONE A 1") == "ERR no_such_job"
+}
+
 // ## Any delay, and any number of repeats
 
 // A lathe's time with a job, known by the step at which it began.

@@ -32,6 +32,23 @@ test "a job that its only lathe has declined is listed so until that lathe is re
   expect plan(edit shop, "BLOCKED") == "OK 1\nB RESERVED X A"
 }
 
+test "a held job keeps its tool until it's declined, and then waits for a lathe that may take it" {
+  var shop = two_lathes_with(["A 25 STEEL X"])
+  expect ask(edit shop, "L1", "NEXT X") == "OK 1\nRUN A 25 STEEL 0/3"
+  expect plan(edit shop, "HOLD A DRAWING") == "OK 1\nASSIGNED L1 1"
+  expect plan(edit shop, "ADD B 9 STEEL X") == "OK 0"
+  expect plan(edit shop, "BLOCKED") == "OK 1\nB IN_USE X L1"
+
+  expect ask(edit shop, "L1", "DECLINE A CHATTER 1") == "OK 0"
+  expect plan(edit shop, "BLOCKED") == "OK 1\nA HELD DRAWING"
+  expect plan(edit shop, "RELEASE A") == "OK 0"
+  expect plan(edit shop, "BLOCKED") == "OK 1\nA DECLINED"
+
+  expect plan(edit shop, "LATHE L2 3 25 STEEL") == "OK 0"
+  expect plan(edit shop, "BLOCKED") == "OK 0"
+  expect ask(edit shop, "L2", "NEXT -") == "OK 2\nRUN A 25 STEEL 0/3\nLOAD X FROM L1"
+}
+
 test "a line names the first tool in TOOLS and its oldest reserver, but any in use comes first" {
   var shop = shop_with([
     "LATHE L1 3 20 STEEL",

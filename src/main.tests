@@ -541,6 +541,25 @@ test "where tools were seen outlasts a kill, and a refused report doesn't use up
   })
 }
 
+test "a planner's DONE leaves the job's tool on its lathe, which may repeat it after a kill" {
+  with_server(() => {
+    for line in ["LATHE L1 3 32 STEEL", "LATHE L2 3 20 STEEL", "SHARE X", "ADD A 9 STEEL X"] {
+      expect send("ann", line) == "OK 0"
+    }
+
+    for lathe in lathes { sign_in_terminal(lathe) }
+    expect send("L1", "NEXT -") == run_a
+    expect send("ann", "DONE A 1") == "OK 0"
+    kill_and_start_again()
+
+    expect send("after", "TOOLS") == "OK 1\nX L1"
+    expect send("L1", "DONE A 1") == "OK 0"
+    expect send("L1", "DECLINE A CHATTER 1") == "ERR not_assigned"
+    expect send("after", "ADD B 9 STEEL X") == "OK 0"
+    expect send("L2", "NEXT -") == "OK 2\nRUN B 9 STEEL 0/3\nLOAD X FROM L1"
+  })
+}
+
 test "of lathes that report one tool at once, each but the first is warned of the one before" {
   with_server(() => {
     open_shop([])

@@ -37,6 +37,56 @@ test "a tool whose job is handed back is where it was last seen, and gets no war
   expect ask(edit shop, "L1", "NEXT X") == "OK 1\nRUN A 9 STEEL 0/3"
 }
 
+test "a tool that was last seen on a retired lathe is still looked for there" {
+  var shop = two_lathes_with([])
+  expect ask(edit shop, "L2", "NEXT X") == "OK 0"
+  expect plan(edit shop, "RETIRE L2") == "OK 0"
+  expect plan(edit shop, "TOOLS") == "OK 1\nX L2"
+
+  expect plan(edit shop, "ADD A 9 STEEL X") == "OK 0"
+  expect ask(edit shop, "L1", "NEXT -") == "OK 2\nRUN A 9 STEEL 0/3\nLOAD X FROM L2"
+  expect plan(edit shop, "TOOLS") == "OK 1\nX L1"
+  expect ask(edit shop, "L1", "RETURN A 1") == "OK 0"
+  expect ask(edit shop, "L1", "NEXT X") == "OK 2\nRUN A 9 STEEL 0/3\nCHECK X L2"
+  expect ask(edit shop, "L2", "NEXT -") == "ERR no_such_lathe"
+}
+
+test "a report that's corrected after a CHECK leaves the tool last seen on no lathe" {
+  var shop = two_lathes_with([])
+  expect ask(edit shop, "L2", "NEXT X") == "OK 0"
+  expect plan(edit shop, "ADD A 25 STEEL X") == "OK 0"
+  expect ask(edit shop, "L1", "NEXT X") == "OK 2\nRUN A 25 STEEL 0/3\nCHECK X L2"
+  expect ask(edit shop, "L1", "NEXT -") == "OK 2\nRUN A 25 STEEL 0/3\nLOAD X"
+  expect plan(edit shop, "TOOLS") == "OK 1\nX L1"
+
+  expect ask(edit shop, "L1", "RETURN A 1") == "OK 0"
+  expect plan(edit shop, "TOOLS") == "OK 1\nX -"
+}
+
+test "UNSHARE forgets where a tool was last seen" {
+  var shop = two_lathes_with([])
+  expect ask(edit shop, "L1", "NEXT X") == "OK 0"
+  expect plan(edit shop, "UNSHARE X") == "OK 0"
+  expect plan(edit shop, "TOOLS") == "OK 0"
+
+  expect plan(edit shop, "SHARE X") == "OK 0"
+  expect plan(edit shop, "TOOLS") == "OK 1\nX -"
+  expect ask(edit shop, "L2", "NEXT X") == "OK 0"
+  expect plan(edit shop, "TOOLS") == "OK 1\nX L2"
+}
+
+test "a tool that's shared while it sits in a running lathe is found by that lathe's next report" {
+  var shop = two_lathes_with(["A 9 STEEL T"])
+  expect ask(edit shop, "L1", "NEXT T,Y") == "OK 1\nRUN A 9 STEEL 0/3"
+  expect plan(edit shop, "SHARE Y") == "OK 0"
+  expect plan(edit shop, "TOOLS") == "OK 2\nX -\nY -"
+  expect ask(edit shop, "L1", "NEXT T,Y") == "OK 2\nRUN A 9 STEEL 0/3\nUNLOAD Y"
+
+  expect plan(edit shop, "ADD B 9 STEEL Y") == "OK 0"
+  expect ask(edit shop, "L2", "NEXT -") == "OK 2\nRUN B 9 STEEL 0/3\nLOAD Y FROM L1"
+  expect plan(edit shop, "TOOLS") == "OK 2\nX -\nY L2"
+}
+
 // ## HELD
 
 test "a lathe that asks again for a job that has been held is told why, and keeps the job" {
