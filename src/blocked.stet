@@ -9,13 +9,9 @@ pub type Obstacle =
   | in_use(tool: Tool, lathe: LatheName)
   | reserved(tool: Tool, older: JobName)
 
-// Returns the obstacle of each job in the floor's queue. `names` has those jobs' names, and `users`
-// has the lathe of each shared tool that's in use.
-pub fn obstacles(floor: Floor, names: [JobName], users: Map<Tool, LatheName>) -> List<Obstacle?> {
+// Returns the obstacle of each job in the floor's queue. `names` has those jobs' names.
+pub fn obstacles(floor: Floor, names: [JobName]) -> List<Obstacle?> {
   require names.size == floor.queue.size
-  proved require every tool: Tool {
-    users.has(tool) == (floor.shared_tools.has(tool) and floor.tools_in_use.has(tool))
-  }
 
   // A job has no obstacle exactly when the picker would let some lathe start it.
   claim result.size == floor.queue.size
@@ -26,10 +22,10 @@ pub fn obstacles(floor: Floor, names: [JobName], users: Map<Tool, LatheName>) ->
     invariant found.size == at
     invariant every i in 0..at { (found[i] is none) == floor.has_starter(i) }
     invariant every tool: Tool {
-      (users.has(tool) or reservers.has(tool)) == floor.is_unavailable(tool, at)
+      (floor.users.has(tool) or reservers.has(tool)) == floor.is_unavailable(tool, at)
     }
 
-    found.push(first_obstacle(floor, job, users, reservers))
+    found.push(first_obstacle(floor, job, reservers))
     if job.is_due() and floor.has_lathe_for(job) {
       reserve(edit reservers, job.needs.tools.intersection(floor.shared_tools), names[at])
     }
@@ -49,19 +45,20 @@ fn reserve(edit reservers: Map<Tool, JobName>, tools: Set<Tool>, name: JobName) 
   }
 }
 
-fn first_obstacle(
-  floor: Floor,
-  job: Job,
-  users: Map<Tool, LatheName>,
-  reservers: Map<Tool, JobName>,
-) -> Obstacle? {
-  spec has_tools = every tool in job.needs.tools { not users.has(tool) and not reservers.has(tool) }
+fn first_obstacle(floor: Floor, job: Job, reservers: Map<Tool, JobName>) -> Obstacle? {
+  spec has_tools = every tool in job.needs.tools {
+    not floor.users.has(tool) and not reservers.has(tool)
+  }
+
   claim (result is none) == (floor.can_be_made(job) and has_tools)
 
   if job.hold is some(reason) { return :held(reason) }
   if not floor.stations.any(station => station.lathe.fits(job.needs)) { return :no_lathe }
   if not floor.has_lathe_for(job) { return :declined }
-  if first_taken(job.needs.tools, users) is some(tool) { return :in_use(tool, users[tool]) }
+  if first_taken(job.needs.tools, floor.users) is some(tool) {
+    return :in_use(tool, floor.users[tool])
+  }
+
   tool = try first_taken(job.needs.tools, reservers)
   :reserved(tool, reservers[tool])
 }

@@ -10,8 +10,8 @@ pub data Floor {
   queue: List<Job>,  // oldest first
   stations: List<Station>,
   shared_tools: Set<Tool>,
-  tools_in_use: Set<Tool>,  // the tools of every assigned job
-}
+  users: Map<Tool, LatheName>,  // for each shared tool that's in use, the lathe whose job needs it
+} where every tool, _ in users { shared_tools.has(tool) }
 
 // These are places in the queue.
 pub data Choice { chosen: Int, passed_over: List<Int> }
@@ -52,9 +52,7 @@ pub fn Floor.choose(self, station: Station, mounted: Set<Tool>) -> Choice? {
   // and no job stays queued behind a younger one, or beside an idle lathe, when it's due and waits
   // for no tool.
   claim if result is some(choice) {
-    every tool in @queue[choice.chosen].needs.tools {
-      not (@shared_tools.has(tool) and @tools_in_use.has(tool))
-    }
+    every tool in @queue[choice.chosen].needs.tools { not @users.has(tool) }
   }
 
   claim every at, job in @queue {
@@ -97,7 +95,7 @@ fn Floor.capabilities(self, station: Station) -> List<Bool> {
   claim result.size == @queue.size
   claim every at in 0..@queue.size { result[at] == @can_start(station, at) }
 
-  var is_capable = List<Bool>(), unavailable = @tools_in_use.intersection(@shared_tools)
+  var is_capable = List<Bool>(), unavailable = Set.of(@users.keys())
   for at, job in @queue {
     invariant every i in 0..at { is_capable[i] == @can_start(station, i) }
     invariant every tool: Tool { unavailable.has(tool) == @is_unavailable(tool, at) }
@@ -195,7 +193,7 @@ pub spec fn Floor.reserves(self, job: Job, tool: Tool) -> Bool {
 
 pub spec fn Floor.is_unavailable(self, tool: Tool, at: Int) -> Bool {
   @shared_tools.has(tool)
-    and (@tools_in_use.has(tool) or any older in 0..at { @reserves(@queue[older], tool) })
+    and (@users.has(tool) or any older in 0..at { @reserves(@queue[older], tool) })
 }
 
 pub spec fn Floor.can_start(self, station: Station, at: Int) -> Bool {

@@ -244,6 +244,43 @@ fn State.record_sighting(edit self, lathe: LatheName, mounted: Set<Tool>) {
   }
 }
 
+// Of the tools that assigned jobs need, returns those that are wanted, each with its job's lathe.
+// Picking, TOOLS, CHECK and BLOCKED all go by this, and want the shared ones.
+fn State.tool_users(self, is_wanted: pure fn(Tool) -> Bool) -> Map<Tool, LatheName> {
+  claim every tool: Tool { result.has(tool) == (is_wanted(tool) and @is_in_use(tool)) }
+  claim every tool, lathe in result { @is_needed_on(tool, lathe) }
+
+  assigned = @jobs.all_by(it => it.lathe).to_list()
+  var users = Map<Tool, LatheName>()
+  for done, (_, job) in assigned {
+    invariant every tool: Tool {
+      users.has(tool)
+        == (is_wanted(tool) and any at in 0..done { assigned[at].1.needs.tools.has(tool) })
+    }
+
+    :assigned(lathe) = job.status else panic("only an assigned job is found by its lathe")
+    spec earlier = users
+    for tool in job.needs.tools {
+      invariant every other: Tool {
+        is_added = is_wanted(other) and job.needs.tools.has(other) and not _rest.has(other)
+        users.has(other) == (earlier.has(other) or is_added)
+      }
+
+      invariant every other, user in users { @is_needed_on(other, user) }
+
+      if is_wanted(tool) { users[tool] = lathe }
+    }
+  }
+
+  prove every name: JobName {
+    every tool: Tool {
+      if @holds(name, tool) and is_wanted(tool) { users.has(tool) }
+    }
+  }
+
+  users
+}
+
 // Returns each shared tool, in order, with the lathe whose job needs it, or else the one that it
 // was last seen on.
 pub fn State.tool_places(self) -> List<(Tool, LatheName?)> {
@@ -259,7 +296,7 @@ pub fn State.tool_places(self) -> List<(Tool, LatheName?)> {
     }
   }
 
-  users = @shared_tool_users()
+  users = @tool_users(tool => @shared_tools.has(tool))
   @shared_tools.all()
     .to_list()
     .map(((tool, shared)) => (tool, users.get(tool) else shared.last_seen_on))
@@ -285,6 +322,8 @@ pub fn State.disputed_tools(self, here: LatheName, mounted: Set<Tool>) -> List<(
   })
 }
 
+// Says where to fetch the tools to load. `tool_places` would only name this lathe, since its job is
+// now the one that needs them, so this goes by where each was last seen.
 fn State.find_elsewhere(self, tools: [Tool], here: LatheName) -> Map<Tool, LatheName> {
   var places = Map<Tool, LatheName>()
   for tool in tools {
@@ -348,32 +387,6 @@ pub fn State.job_on(self, lathe: LatheName) -> (JobName, Job)? {
 
 fn State.assigned_jobs(self) -> List<Job> { @jobs.all_by(it => it.lathe).values() }
 
-fn State.tools_in_use(self) -> Set<Tool> {
-  claim every tool: Tool { result.has(tool) == @is_in_use(tool) }
-
-  assigned = @jobs.all_by(it => it.lathe).to_list()
-  var tools = Set<Tool>()
-  for done, (_, job) in assigned {
-    invariant every tool: Tool {
-      tools.has(tool) == any at in 0..done { assigned[at].1.needs.tools.has(tool) }
-    }
-
-    tools.add_all(job.needs.tools)
-  }
-
-  prove every (name, job) in assigned {
-    every tool: Tool { job.needs.tools.has(tool) == @holds(name, tool) }
-  }
-
-  prove every name: JobName {
-    every tool: Tool {
-      if @holds(name, tool) { tools.has(tool) }
-    }
-  }
-
-  tools
-}
-
 // This moves each lathe out of its row, since a `map` would copy all of its materials again.
 fn State.stations(self) -> List<Station> {
   claim every station in result { identical(@lathes.row(station.name), some(station.lathe)) }
@@ -393,12 +406,9 @@ fn State.stations(self) -> List<Station> {
 fn State.floor(self) -> Floor {
   claim @is_shown_by(result, @queue())
 
-  Floor {
-    queue: @queue().map(((_, job)) => job),
-    stations: @stations(),
-    shared_tools: Set.of(@shared_tools.all().keys()),
-    tools_in_use: @tools_in_use(),
-  }
+  shared_tools = Set.of(@shared_tools.all().keys())
+  users = @tool_users(tool => shared_tools.has(tool))  // This Set is faster to ask than the table.
+  Floor { queue: @queue().map(((_, job)) => job), stations: @stations(), shared_tools, users }
 }
 
 // A lathe that already has a job gets the same one, so it's safe to ask again after a lost reply.
@@ -638,7 +648,7 @@ pub fn State.blocked_jobs(self) -> List<(JobName, Obstacle)> {
   queue = @queue()
   floor = @floor()
   names = queue.map(((name, _)) => name)
-  obstacles = blocked.obstacles(floor, names, @shared_tool_users())
+  obstacles = blocked.obstacles(floor, names)
   prove if has_no_ties(queue) {
     every at in 0..queue.size { floor.has_starter(at) == @is_ready(queue[at].1) }
   } by {
@@ -663,39 +673,4 @@ pub fn State.blocked_jobs(self) -> List<(JobName, Obstacle)> {
   }
 
   listed
-}
-
-fn State.shared_tool_users(self) -> Map<Tool, LatheName> {
-  claim every tool: Tool { result.has(tool) == (@is_shared(tool) and @is_in_use(tool)) }
-  claim every tool, lathe in result { @is_needed_on(tool, lathe) }
-
-  assigned = @jobs.all_by(it => it.lathe).to_list()
-  var users = Map<Tool, LatheName>()
-  for done, (_, job) in assigned {
-    invariant every tool: Tool {
-      users.has(tool)
-        == (@is_shared(tool) and any at in 0..done { assigned[at].1.needs.tools.has(tool) })
-    }
-
-    :assigned(lathe) = job.status else panic("only an assigned job is found by its lathe")
-    spec earlier = users
-    for tool in job.needs.tools {
-      invariant every other: Tool {
-        is_added = @is_shared(other) and job.needs.tools.has(other) and not _rest.has(other)
-        users.has(other) == (earlier.has(other) or is_added)
-      }
-
-      invariant every other, user in users { @is_needed_on(other, user) }
-
-      if @shared_tools.has(tool) { users[tool] = lathe }
-    }
-  }
-
-  prove every name: JobName {
-    every tool: Tool {
-      if @holds(name, tool) and @is_shared(tool) { users.has(tool) }
-    }
-  }
-
-  users
 }

@@ -155,7 +155,7 @@ spec fn State.is_shown_by(self, floor: Floor, queue: [(JobName, Job)]) -> Bool {
   has_lathes = every job: Job { floor.can_be_made(job) == @can_be_made(job) }
   has_tools = every tool: Tool {
     floor.shared_tools.has(tool) == @is_shared(tool)
-      and floor.tools_in_use.has(tool) == @is_in_use(tool)
+      and floor.users.has(tool) == (@is_shared(tool) and @is_in_use(tool))
   }
 
   has_queue and has_lathes and has_tools
