@@ -1,5 +1,6 @@
 // The saved data, and the only code that can change it. A change runs on a draft, which is
 // discarded if the change fails.
+part state/lathes, state/tools, state/queue
 part state/rules, state/terms, proofs/state
 
 import server/saved_state
@@ -10,9 +11,6 @@ import ./rejection { Rejection }
 import ./setup { Setup }
 import ./shop { AssignmentRef, Job, JobName, Lathe, LatheName, Needs, Reason, Status, Tool }
 
-const max_lathes = 200
-const max_queued_jobs = 5_000
-const max_shared_tools = 1_000
 const max_declines_per_lathe = 100
 
 // A shared tool stays in its lathe after a job ends, so the next operator has to be told where it
@@ -49,185 +47,6 @@ pub State is store.Tables
 pub const database = saved_state.Database<State>.new()
 
 pub fn State.new() -> State { State {} }
-
-// ## Lathes
-
-// Adds a lathe, or replaces what's known about it.
-pub fn State.set_lathe(edit self, name: LatheName, lathe: Lathe) {
-  if not @lathes.has(name) and @lathes.size() >= max_lathes { fail Rejection.full }
-  if @job_on(name) is some((_, job)) {
-    has_fewer_positions = @lathes.get(name) is some(was) and lathe.positions < was.positions
-    if has_fewer_positions or not lathe.fits(job.needs) { fail Rejection.lathe_busy }
-  }
-
-  @lathes.put(name, lathe)
-}
-
-pub fn State.retire_lathe(edit self, name: LatheName) {
-  if not @lathes.has(name) { fail Rejection.no_such_lathe }
-  if @job_on(name) is not none { fail Rejection.lathe_busy }
-  @lathes.remove(name)
-  @drop_declines_by(name)
-}
-
-// ## Shared tools
-
-pub fn State.share_tool(edit self, tool: Tool) {
-  claim if (old self).shares_safely() { @shares_safely() }
-  claim identical(self, State { ..old self, shared_tools: @shared_tools })
-  claim every other: Tool {
-    @is_shared(other) == ((old self).is_shared(other) or (succeeds and other == tool))
-  }
-
-  if @shared_tools.has(tool) { return }
-  if @shared_tools.size() >= max_shared_tools { fail Rejection.full }
-  if @assigned_jobs().count(job => job.needs.tools.has(tool)) > 1 { fail Rejection.tool_busy }
-  @shared_tools.insert(tool, SharedTool {})
-}
-
-pub fn State.unshare_tool(edit self, tool: Tool) {
-  if not @shared_tools.has(tool) { fail Rejection.not_shared }
-  @shared_tools.remove(tool)
-}
-
-// Records that these tools, and no other shared ones, are on the lathe.
-fn State.record_sighting(edit self, lathe: LatheName, mounted: Set<Tool>) {
-  claim if (old self).shares_safely() { @shares_safely() }
-  claim identical(self, State { ..old self, shared_tools: @shared_tools })
-  claim every tool: Tool { @is_shared(tool) == (old self).is_shared(tool) }
-
-  for (tool, shared) in @shared_tools.all().to_list() {
-    was_here = shared.last_seen_on == lathe
-    if mounted.has(tool) and not was_here {
-      @shared_tools.put(tool, SharedTool { last_seen_on: lathe })
-    } else if was_here and not mounted.has(tool) {
-      @shared_tools.put(tool, SharedTool { last_seen_on: none })
-    }
-  }
-}
-
-// Of the tools that assigned jobs need, returns those that are wanted, each with its job's lathe.
-// Picking, TOOLS, CHECK and BLOCKED all go by this, and want the shared ones.
-fn State.tool_users(self, is_wanted: pure fn(Tool) -> Bool) -> Map<Tool, LatheName> {
-  claim every tool: Tool { result.has(tool) == (is_wanted(tool) and @is_in_use(tool)) }
-  claim every tool, lathe in result { @is_needed_on(tool, lathe) }
-
-  assigned = @jobs.all_by(it => it.lathe).to_list()
-  var users = Map<Tool, LatheName>()
-  for done, (_, job) in assigned {
-    invariant every tool: Tool {
-      users.has(tool)
-        == (is_wanted(tool) and any at in 0..done { assigned[at].1.needs.tools.has(tool) })
-    }
-
-    :assigned(lathe) = job.status else panic("only an assigned job is found by its lathe")
-    spec earlier = users
-    for tool in job.needs.tools {
-      invariant every other: Tool {
-        is_added = is_wanted(other) and job.needs.tools.has(other) and not _rest.has(other)
-        users.has(other) == (earlier.has(other) or is_added)
-      }
-
-      invariant every other, user in users { @is_needed_on(other, user) }
-
-      if is_wanted(tool) { users[tool] = lathe }
-    }
-  }
-
-  prove every name: JobName {
-    every tool: Tool {
-      if @holds(name, tool) and is_wanted(tool) { users.has(tool) }
-    }
-  }
-
-  users
-}
-
-// Returns each shared tool, in order, with the lathe whose job needs it, or else the one that it
-// was last seen on.
-pub fn State.tool_places(self) -> List<(Tool, LatheName?)> {
-  claim every (tool, place) in result {
-    @is_shared(tool) and if place is some(lathe) { @is_placed_on(tool, lathe) }
-  }
-
-  claim if @shares_safely() {
-    every tool: Tool {
-      every lathe: LatheName {
-        if @is_placed_on(tool, lathe) { result.has((tool, some(lathe))) }
-      }
-    }
-  }
-
-  users = @tool_users(tool => @shared_tools.has(tool))
-  @shared_tools.all()
-    .to_list()
-    .map(((tool, shared)) => (tool, users.get(tool) else shared.last_seen_on))
-}
-
-// Returns each of the mounted tools that `tool_places` has on another lathe, with that lathe.
-pub fn State.disputed_tools(self, here: LatheName, mounted: Set<Tool>) -> List<(Tool, LatheName)> {
-  claim every (tool, other) in result {
-    mounted.has(tool) and other != here and @is_placed_on(tool, other)
-  }
-
-  claim if @shares_safely() {
-    every tool in mounted {
-      every other: LatheName {
-        if other != here and @is_placed_on(tool, other) { result.has((tool, other)) }
-      }
-    }
-  }
-
-  @tool_places().filter_map(((tool, place)) => {
-    other = try place
-    if other != here and mounted.has(tool) { (tool, other) } else { none }
-  })
-}
-
-// Says where to fetch the tools to load. `tool_places` would only name this lathe, since its job is
-// now the one that needs them, so this goes by where each was last seen.
-fn State.find_elsewhere(self, tools: [Tool], here: LatheName) -> Map<Tool, LatheName> {
-  var places = Map<Tool, LatheName>()
-  for tool in tools {
-    if @shared_tools.get(tool)?.last_seen_on is some(lathe) and lathe != here {
-      places[tool] = lathe
-    }
-  }
-
-  places
-}
-
-// ## The queue
-
-pub fn State.job(self, name: JobName) -> Job {
-  (@jobs.get(name) else @done_jobs.get(name)) else fail Rejection.no_such_job
-}
-
-// Returns the queued jobs, oldest first.
-pub fn State.queue(self) -> List<(JobName, Job)> {
-  claim @is_listed_by(result)
-
-  @jobs.all_by(it => it.queue).to_list()
-}
-
-pub fn State.add_job(edit self, name: JobName, needs: Needs, skip_limit: Size) {
-  if @jobs.has(name) or @done_jobs.has(name) { fail Rejection.job_exists }
-  if not @lathes.all().any(row => row.value().fits(needs)) { fail Rejection.no_lathe_fits }
-  if @jobs.all_by(it => it.queue).count() >= max_queued_jobs { fail Rejection.full }
-  @arrivals += 1
-  @jobs.insert(name, Job { needs: Frozen.of(needs), arrival: @arrivals, skip_limit })
-}
-
-pub fn State.cancel_job(edit self, name: JobName) {
-  if @job(name).status is not :queued { fail Rejection.not_queued }
-  if @done_jobs.has(name) { panic("a queued job isn't also filed as done") }
-  @jobs.remove(name)
-}
-
-pub fn State.set_rush(edit self, name: JobName, is_rushed: Bool) {
-  job = @unfinished_job(name)
-  @jobs.put(name, Job { ..job, is_rushed })
-}
 
 // ## Assignments
 
@@ -488,12 +307,6 @@ fn State.jobs_declined_by(self, lathe: LatheName) -> List<JobName> {
   }
 
   @jobs.all().keys().filter(name => @jobs.read(name, job => job.declines.has(lathe)) == true)
-}
-
-fn State.unfinished_job(self, name: JobName) -> Job {
-  job = @job(name)
-  if job.status is :done(_) { fail Rejection.not_queued }
-  job
 }
 
 // ## What's blocked
