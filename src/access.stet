@@ -80,11 +80,9 @@ pub fn Caller.may_run(self, command: Command) -> Bool {
     :set_lathe(_, _) | :retire(_) | :share(_) | :unshare(_) | :add(_, _, _) | :cancel(_) =>
       self is :planner
     :hold(_, _) | :lift_hold(_) | :lift_decline(_, _) | :rush(_) | :unrush(_) => self is :planner
-    :next(_) | :decline(_, _, _) => self is :terminal(_)
-    :confirm(_, which) | :hand_back(_, which) => match which {
-      :numbered(_) => self is :planner
-      :on_lathe(lathe, _) => self == :terminal(lathe)
-    }
+    :next(_) => self is :terminal(_)
+    :decline(_, _, _) if self is :planner => false
+    :confirm(_, which) | :hand_back(_, which) | :decline(_, _, which) => which.lathe == @lathe()
   }
 }
 

@@ -49,15 +49,17 @@ pub fn run(edit state: State, caller: Caller, command: Command) -> Text {
         and (old state).saved_job(name) is some(job)
         and job.status is :assigned(_) {
       is_same_but_for_marks(some(job), state.saved_job(name))
-        or command == :confirm(name, :numbered(job.assignment))
-        or command == :hand_back(name, :numbered(job.assignment))
+        or (command is :confirm(named, which) | :hand_back(named, which)
+          and named == name
+          and which.lathe is none
+          and which.number == job.assignment)
     }
   }
 
   // With any other number, nothing changes. It's refused, unless it confirms a job that's done.
   claim if caller is :planner and command is :confirm(name, which) | :hand_back(name, which) {
     was = (old state).saved_job(name)
-    if which is :numbered(_) and not names_assignment(caller, which, was) {
+    if which.lathe is none and not names_assignment(caller, which, was) {
       identical(state, old state)
         and succeeds == (command is :confirm(_, _) and was?.status is some(:done(_)))
     }
@@ -67,7 +69,7 @@ pub fn run(edit state: State, caller: Caller, command: Command) -> Text {
   claim if caller is :terminal(lathe) and number_given(command) is some((name, number)) {
     was = (old state).saved_job(name)
     if was?.status != :assigned(lathe) or was?.assignment != number {
-      is_confirming = command is :confirm(_, :on_lathe(own, _)) and own == lathe
+      is_confirming = command is :confirm(_, which) and which.lathe == lathe
       identical(state, old state) and succeeds == (is_confirming and was?.status == :done(lathe))
     }
   }
@@ -267,10 +269,7 @@ pub fn run(edit state: State, caller: Caller, command: Command) -> Text {
       return replies.ok(replies.hold_lines(state.job(job)))
     }
     :lift_hold(job) => state.set_hold(job, none)
-    :decline(job, reason, number) => {
-      lathe = caller.lathe() else panic("only a terminal may decline a job")
-      state.decline(job, lathe, number, reason)
-    }
+    :decline(job, reason, which) => state.decline(job, reason, which)
     :lift_decline(job, lathe) => state.lift_decline(job, lathe)
     :rush(job) => state.set_rush(job, true)
     :unrush(job) => state.set_rush(job, false)
@@ -297,12 +296,10 @@ spec fn asks_for_move(
     (none, some(:queued)) => caller is :planner and command is :add(job, _, _) and job == name
     (some(:queued), none) => caller is :planner and command == :cancel(name)
     (some(:queued), some(:assigned(lathe))) => caller == :terminal(lathe) and command is :next(_)
-    (some(:assigned(lathe)), some(:queued)) => match command {
-      :hand_back(job, which) => job == name and names_assignment(caller, which, was)
-      :decline(job, _, number) =>
-        job == name and names_assignment(caller, :on_lathe(lathe, number), was)
-      else => false
-    }
+    (some(:assigned(_)), some(:queued)) => command is :hand_back(job, which)
+        | :decline(job, _, which)
+      and job == name
+      and names_assignment(caller, which, was)
     (some(:assigned(_)), some(:done(_))) =>
       command is :confirm(job, which) and job == name and names_assignment(caller, which, was)
     else => false
@@ -318,20 +315,17 @@ spec fn has_just_ended(was: Job?, now: Job?) -> Bool {
 spec fn names_assignment(caller: Caller, which: AssignmentRef, job: Job?) -> Bool {
   some(Job { status: :assigned(lathe), assignment, .. }) = job else return false
   match caller {
-    :planner => which == :numbered(assignment)
+    :planner => which.lathe is none and which.number == assignment
     :terminal(own) =>
-      own == lathe and (which == :on_lathe(own, none) or which == :on_lathe(own, assignment))
+      own == lathe and which.lathe == own and (which.number is none or which.number == assignment)
   }
 }
 
 // The job and the number of a request that gives one.
 spec fn number_given(command: Command) -> (JobName, Int)? {
   match command {
-    :confirm(job, which) | :hand_back(job, which) => match which {
-      :numbered(number) | :on_lathe(_, some(number)) => (job, number)
-      :on_lathe(_, none) => none
-    }
-    :decline(job, _, some(number)) => (job, number)
+    :confirm(job, which) | :hand_back(job, which) | :decline(job, _, which) =>
+      (job, try which.number)
     else => none
   }
 }

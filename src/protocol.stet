@@ -23,7 +23,7 @@ pub type Command =
   | cancel(job: JobName)
   | hold(job: JobName, reason: Reason)
   | lift_hold(job: JobName)
-  | decline(job: JobName, reason: Reason, number: Size?)
+  | decline(job: JobName, reason: Reason, which: AssignmentRef)
   | lift_decline(job: JobName, lathe: LatheName)
   | rush(job: JobName)
   | unrush(job: JobName)
@@ -70,19 +70,20 @@ pub fn parse(terminal: LatheName?, line: [u8]) -> Request {
     ["CANCEL", job] => :command(:cancel(parse_name(job)))
     ["HOLD", job, reason] => :command(:hold(parse_name(job), parse_name(reason)))
     ["RELEASE", job] => :command(:lift_hold(parse_name(job)))
-    ["DECLINE", job, reason] => :command(:decline(parse_name(job), parse_name(reason), none))
+    ["DECLINE", job, reason] =>
+      :command(:decline(parse_name(job), parse_name(reason), parse_assignment(terminal, none)))
     ["DECLINE", job, reason, number] =>
-      :command(:decline(parse_name(job), parse_name(reason), parse_number(number)))
+      :command(:decline(parse_name(job), parse_name(reason), parse_assignment(terminal, number)))
     ["RELEASE", job, lathe] => :command(:lift_decline(parse_name(job), parse_name(lathe)))
     ["RUSH", job] => :command(:rush(parse_name(job)))
     ["UNRUSH", job] => :command(:unrush(parse_name(job)))
     ["NEXT", "-"] => :command(:next(Set()))
     ["NEXT", mounted] => :command(:next(parse_names(mounted, shop.max_positions)))
-    ["DONE", job] if terminal is some(lathe) =>
-      :command(:confirm(parse_name(job), :on_lathe(lathe, none)))
+    ["DONE", job] if terminal is not none =>
+      :command(:confirm(parse_name(job), parse_assignment(terminal, none)))
     ["DONE", job, number] => :command(:confirm(parse_name(job), parse_assignment(terminal, number)))
-    ["RETURN", job] if terminal is some(lathe) =>
-      :command(:hand_back(parse_name(job), :on_lathe(lathe, none)))
+    ["RETURN", job] if terminal is not none =>
+      :command(:hand_back(parse_name(job), parse_assignment(terminal, none)))
     ["RETURN", job, number] =>
       :command(:hand_back(parse_name(job), parse_assignment(terminal, number)))
     ["LATHES"] => :query(:lathes)
@@ -117,9 +118,8 @@ fn parse_needs(diameter: Str, material: Str, tools: Str) -> Needs {
   }
 }
 
-fn parse_assignment(terminal: LatheName?, word: Str) -> AssignmentRef {
-  number = parse_number(word)
-  if terminal is some(lathe) { :on_lathe(lathe, number) } else { :numbered(number) }
+fn parse_assignment(terminal: LatheName?, number: Str?) -> AssignmentRef {
+  AssignmentRef { lathe: terminal, number: number.map(word => parse_number(word)) }
 }
 
 fn parse_number(word: Str) -> Size {

@@ -55,15 +55,19 @@ pub data Job {
 // A job that's due may not be passed over again.
 pub fn Job.is_due(self) -> Bool { @skips == @skip_limit }
 
-// How a request says which of a job's assignments it ends. A planner gives the number. A terminal
-// means one on its own lathe, and may give the number too.
-pub type AssignmentRef = numbered(Size) | on_lathe(lathe: LatheName, number: Size?)
+// Which of a job's assignments a DONE, RETURN or DECLINE means.
+pub data AssignmentRef {
+  lathe: LatheName?,  // the sender's, or none for a planner
+  number: Size?,      // none if the request gave no number
+}
 
-// Whether the job is assigned, and this means that assignment.
+// A planner may act for any lathe, and a terminal only for its own.
+pub fn AssignmentRef.acts_for(self, lathe: LatheName) -> Bool { @lathe is none or @lathe == lathe }
+
+// Whether the job is assigned, and this means that assignment. Only a terminal can mean one without
+// its number.
 pub fn AssignmentRef.matches(self, job: Job) -> Bool {
   :assigned(owner) = job.status else return false
-  match self {
-    :numbered(number) => number == job.assignment
-    :on_lathe(lathe, number) => lathe == owner and (number is none or number == job.assignment)
-  }
+  number = @number else return @lathe == owner
+  number == job.assignment and @acts_for(owner)
 }

@@ -10,8 +10,8 @@ pub fn State.set_hold(edit self, name: JobName, hold: Reason?) {
 }
 
 // Hands back the lathe's job, which it then isn't given again.
-pub fn State.decline(edit self, name: JobName, lathe: LatheName, number: Size?, reason: Reason) {
-  which: AssignmentRef = :on_lathe(lathe, number)
+pub fn State.decline(edit self, name: JobName, reason: Reason, which: AssignmentRef) {
+  lathe = which.lathe else panic("only a terminal may decline a job")
   if not which.matches(@job(name)) { fail Rejection.not_assigned }
   if @jobs_declined_by(lathe).size >= max_declines_per_lathe { fail Rejection.full }
   @hand_back(name, which)

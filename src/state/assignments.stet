@@ -28,7 +28,7 @@ pub fn State.confirm(edit self, name: JobName, which: AssignmentRef) {
 
       @record_sighting(lathe, job.needs.tools)
     }
-    :done(lathe) if which is :numbered(_) or (which is :on_lathe(own, _) and own == lathe) => {}
+    :done(lathe) if which.acts_for(lathe) => {}
     else => fail Rejection.not_assigned
   }
 }
