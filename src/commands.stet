@@ -56,21 +56,13 @@ pub fn run(edit state: State, caller: Caller, command: Command) -> Text {
     }
   }
 
-  // With any other number, nothing changes. It's refused, unless it confirms a job that's done.
-  claim if caller is :planner and command is :confirm(name, which) | :hand_back(name, which) {
+  // A DONE, RETURN or DECLINE that doesn't name the job's present assignment changes nothing. It's
+  // refused, unless it confirms a job that's done, and is from a planner or the lathe that did it.
+  claim if command is :confirm(name, which) | :hand_back(name, which) | :decline(name, _, which) {
     was = (old state).saved_job(name)
-    if which.lathe is none and not names_assignment(caller, which, was) {
+    if not names_assignment(caller, which, was) {
       identical(state, old state)
-        and succeeds == (command is :confirm(_, _) and was?.status is some(:done(_)))
-    }
-  }
-
-  // The same goes for a terminal, which may only confirm a job that's done if its own lathe did it.
-  claim if caller is :terminal(lathe) and number_given(command) is some((name, number)) {
-    was = (old state).saved_job(name)
-    if was?.status != :assigned(lathe) or was?.assignment != number {
-      is_confirming = command is :confirm(_, which) and which.lathe == lathe
-      identical(state, old state) and succeeds == (is_confirming and was?.status == :done(lathe))
+        and succeeds == (command is :confirm(_, _) and may_confirm_again(caller, which, was))
     }
   }
 
@@ -318,6 +310,15 @@ spec fn names_assignment(caller: Caller, which: AssignmentRef, job: Job?) -> Boo
     :planner => which.lathe is none and which.number == assignment
     :terminal(own) =>
       own == lathe and which.lathe == own and (which.number is none or which.number == assignment)
+  }
+}
+
+// Whether the job is done, and the caller is a planner or the lathe that did it.
+spec fn may_confirm_again(caller: Caller, which: AssignmentRef, job: Job?) -> Bool {
+  some(Job { status: :done(lathe), .. }) = job else return false
+  match caller {
+    :planner => which.lathe is none
+    :terminal(own) => own == lathe and which.lathe == own
   }
 }
 
