@@ -1,4 +1,6 @@
 // Carries out requests, and returns their replies. Nothing here waits.
+part command_terms
+
 import ./access { Caller }
 import ./protocol { Command, Query }
 import ./rejection { Rejection }
@@ -7,195 +9,44 @@ import ./shop { AssignmentRef, Job, JobName, LatheName, Status, Tool }
 import ./state { State, is_same_but_for_marks }
 
 pub fn run(edit state: State, caller: Caller, command: Command) -> Text {
-  // No command moves a job, unless it's the one for that move and its sender may make it.
-  claim every name: JobName {
-    was = (old state).saved_job(name)
-    now = state.saved_job(name)?.status
-    was?.status == now or asks_for_move(caller, command, name, was, now)
-  }
+  // Each rule that is only named here is in src/command_terms.stet, under the same heading.
+  spec call = Call { before: old state, caller, command }
 
-  // Only NEXT counts a skip.
-  claim every name: JobName {
-    if (old state).saved_job(name) is some(was) and state.saved_job(name) is some(now) {
-      now.skips == was.skips or command is :next(_)
-    }
-  }
+  // ## Jobs
+  claim call.moves_jobs_only_as_asked(state)
+  claim call.counts_skips_only_for_next(state)
+  claim call.queues_added_job(state, succeeds)
+  claim call.lets_planner_cancel(state, succeeds)
+  claim call.files_ended_jobs(state)
 
-  // A job that was accepted is in the queue, just as it was asked for.
-  claim if succeeds and command is :add(name, needs, skip_limit) {
-    state.saved_job(name) is some(job)
-      and job.status is :queued
-      and identical(job.needs, needs)
-      and job.skip_limit == skip_limit
-  }
+  // ## Assignments and their numbers
+  claim call.numbers_new_assignment(state)
+  claim call.uses_no_other_number(state)
+  claim call.ends_named_assignment(state, succeeds)
+  claim call.ignores_wrong_assignment(state, succeeds)
+  claim call.touches_only_numbered_job(state)
+  claim call.keeps_planner_off_running_jobs(state)
 
-  // No job is stuck. A queued one can be canceled, and an assigned one confirmed or handed back.
-  claim if command is :cancel(name) and caller is :planner and (old state).is_queued(name) {
-    succeeds and state.saved_job(name) is none
-  }
+  // ## Holds and declines
+  claim call.keeps_holds(state, succeeds)
+  claim call.keeps_declines(state, succeeds)
+  claim call.lets_planner_hold_and_release(state, succeeds)
+  claim call.assigns_nothing_held_or_declined(state)
+  claim call.leaves_jobs_set_aside(state)
 
-  claim if command is :confirm(name, which) | :hand_back(name, which) {
-    was = (old state).saved_job(name)
-    if was?.status is some(:assigned(lathe)) and names_assignment(caller, which, was) {
-      wanted: Status = if command is :confirm(_, _) { :done(lathe) } else { :queued }
-      succeeds and state.saved_job(name)?.status == wanted
-    }
-  }
+  // ## Rushes
+  claim call.keeps_rushes(state, succeeds)
+  claim call.lets_planner_rush_and_unrush(succeeds)
 
-  // Whenever it arrives, nothing that a planner sends takes a job from an operator, unless it has
-  // that job's name and the number of that assignment. Only its hold, declines and rush may change.
-  claim every name: JobName {
-    if caller is :planner
-        and (old state).saved_job(name) is some(job)
-        and job.status is :assigned(_) {
-      is_same_but_for_marks(some(job), state.saved_job(name))
-        or (command is :confirm(named, which) | :hand_back(named, which)
-          and named == name
-          and which.lathe is none
-          and which.number == job.assignment)
-    }
-  }
+  // ## Lathes and shared tools
+  claim call.keeps_lathes_as_planned(state, succeeds)
+  claim call.keeps_sharing_as_planned(state, succeeds)
 
-  // A DONE, RETURN or DECLINE that doesn't name the job's present assignment changes nothing. It's
-  // refused, unless it confirms a job that's done, and is from a planner or the lathe that did it.
-  claim if command is :confirm(name, which) | :hand_back(name, which) | :decline(name, _, which) {
-    was = (old state).saved_job(name)
-    if not names_assignment(caller, which, was) {
-      identical(state, old state)
-        and succeeds == (command is :confirm(_, _) and may_confirm_again(caller, which, was))
-    }
-  }
-
-  // Whenever it arrives and whoever sends it, a request that gives a number leaves every other
-  // assignment just as it was.
-  claim every name: JobName {
-    if number_given(command) is some((named, number))
-        and (old state).saved_job(name) is some(job)
-        and (name != named or job.assignment != number) {
-      identical(state.saved_job(name), some(job))
-    }
-  }
-
-  // No operator is newly given a job that's held, or that their lathe has declined.
-  claim every name: JobName {
-    if (old state).saved_job(name) is some(was)
-        and state.saved_job(name)?.status is some(:assigned(lathe))
-        and was.status != :assigned(lathe) {
-      was.hold is none and not was.declines.has(lathe)
-    }
-  }
-
-  // A hold stands from a planner's HOLD until their RELEASE, or until the job is done or canceled.
-  claim every name: JobName {
-    was = (old state).saved_job(name)
-    now = state.saved_job(name)
-    if succeeds and command is :hold(named, reason) and named == name {
-      caller is :planner and now?.hold == reason
-    } else if succeeds and command == :lift_hold(name) {
-      caller is :planner and now?.hold is none
-    } else {
-      now?.hold == if has_just_ended(was, now) { none } else { was?.hold }
-    }
-  }
-
-  // So does a lathe's decline, except that it also goes when the lathe is retired.
-  claim every name: JobName {
-    every lathe: LatheName {
-      was = (old state).saved_job(name)
-      now = state.saved_job(name)
-      standing = now?.declines.get(lathe)
-      if succeeds
-          and command is :decline(named, reason, _)
-          and named == name
-          and caller == :terminal(lathe) {
-        was?.status == :assigned(lathe) and now?.status == :queued and standing == reason
-      } else if succeeds and command == :lift_decline(name, lathe) {
-        caller is :planner and standing is none
-      } else if succeeds and command == :retire(lathe) {
-        now?.status is some(:done(_)) or standing is none
-      } else {
-        standing == if has_just_ended(was, now) { none } else { was?.declines.get(lathe) }
-      }
-    }
-  }
-
-  // A rush stands from a planner's RUSH until their UNRUSH, or until the job is done or canceled.
-  claim every name: JobName {
-    was = (old state).saved_job(name)
-    now = state.saved_job(name)
-    is_rushed = now?.is_rushed == true
-    if succeeds and command is :rush(named) | :unrush(named) and named == name {
-      caller is :planner and is_rushed == (command is :rush(_))
-    } else {
-      is_rushed == (was?.is_rushed == true and not has_just_ended(was, now))
-    }
-  }
-
-  // A planner can always rush a job that isn't done, or take that back.
-  claim if caller is :planner
-      and command is :rush(name) | :unrush(name)
-      and (old state).saved_job(name)?.status is some(:queued | :assigned(_)) {
-    succeeds
-  }
-
-  // A job that's set aside stays in its place with its skips, unless it's canceled.
-  claim every name: JobName {
-    if (old state).is_set_aside(name) and command != :cancel(name) {
-      (old state).saved_job(name) is some(was)
-        and state.saved_job(name) is some(now)
-        and now.status is :queued
-        and now.arrival == was.arrival
-        and now.skips == was.skips
-    }
-  }
-
-  // A planner can always hold or release a job that isn't done, and lift a known lathe's decline.
-  claim if caller is :planner
-      and command is :hold(name, _) | :lift_hold(name) | :lift_decline(name, _)
-      and (old state).saved_job(name)?.status is some(:queued | :assigned(_)) {
-    succeeds or (command is :lift_decline(_, lathe) and state.lathes.row(lathe) is none)
-  }
-
-  // A job that's given out takes the shop's next number, and nothing else changes a job's number.
-  claim every name: JobName {
-    if (old state).saved_job(name) is some(was) and state.saved_job(name) is some(now) {
-      if was.status is :queued and now.status is :assigned(_) {
-        now.assignment == (old state).assignments + 1 and state.assignments == now.assignment
-      } else {
-        now.assignment == was.assignment
-      }
-    }
-  }
-
-  // Nothing else uses a number up, or gives one back.
-  claim state.assignments == (old state).assignments
-    or (caller is :terminal(lathe) and (old state).is_idle(lathe) and not state.is_idle(lathe))
-
-  // The shop's past doesn't pile up in memory. No command leaves a job there once it has ended.
-  claim every name: JobName {
-    if state.has_ended_in_memory(name) { (old state).has_ended_in_memory(name) }
-  }
-
-  // The lathes and the shared tools are just what planners have said, since a setup that's safe for
-  // any others could still be wrong for the real shop.
-  claim every name: LatheName {
-    now = state.lathes.row(name)
-    if succeeds and command is :set_lathe(named, lathe) and named == name {
-      caller is :planner and identical(now, some(lathe))
-    } else if succeeds and command == :retire(name) {
-      caller is :planner and now is none
-    } else {
-      identical(now, (old state).lathes.row(name))
-    }
-  }
-
-  claim every tool: Tool {
-    if succeeds and command is :share(named) | :unshare(named) and named == tool {
-      caller is :planner and state.is_shared(tool) == (command is :share(_))
-    } else {
-      state.is_shared(tool) == (old state).is_shared(tool)
-    }
-  }
+  // ## NEXT
+  // It's one call of `next_work`, and is only refused if that is. So the claims there hold for the
+  // whole command: no skip is counted twice, and a known lathe's valid report is always answered.
+  claim State.next_work.calls.size <= 1
+  claim if caller is :terminal(_) and command is :next(_) { succeeds or State.next_work failed _ }
 
   // The reply to NEXT describes the work that was found for the caller's own lathe and report.
   claim if succeeds and command is :next(reported) {
@@ -214,6 +65,9 @@ pub fn run(edit state: State, caller: Caller, command: Command) -> Text {
       if found is some(work) { state.is_on(work.name, lathe) } else { state.is_idle(lathe) }
     }
   }
+
+  // No lathe ever gets a second job, so "its job" can only mean one. The next claim relies on that.
+  claim if (old state).has_one_job_per_lathe() { state.has_one_job_per_lathe() }
 
   // An operator whose job is held is always told so, and why.
   claim every name: JobName {
@@ -243,11 +97,6 @@ pub fn run(edit state: State, caller: Caller, command: Command) -> Text {
     }
   }
 
-  claim if (old state).has_one_job_per_lathe() { state.has_one_job_per_lathe() }
-
-  claim State.next_work.calls.size <= 1
-  claim if caller is :terminal(_) and command is :next(_) { succeeds or State.next_work failed _ }
-
   if not caller.may_run(command) { fail Rejection.not_allowed }
   match command {
     :set_lathe(name, lathe) => state.set_lathe(name, lathe)
@@ -275,60 +124,6 @@ pub fn run(edit state: State, caller: Caller, command: Command) -> Text {
   }
 
   replies.ok()
-}
-
-spec fn asks_for_move(
-  caller: Caller,
-  command: Command,
-  name: JobName,
-  was: Job?,
-  now: Status?,
-) -> Bool {
-  match (was?.status, now) {
-    (none, some(:queued)) => caller is :planner and command is :add(job, _, _) and job == name
-    (some(:queued), none) => caller is :planner and command == :cancel(name)
-    (some(:queued), some(:assigned(lathe))) => caller == :terminal(lathe) and command is :next(_)
-    (some(:assigned(_)), some(:queued)) => command is :hand_back(job, which)
-        | :decline(job, _, which)
-      and job == name
-      and names_assignment(caller, which, was)
-    (some(:assigned(_)), some(:done(_))) =>
-      command is :confirm(job, which) and job == name and names_assignment(caller, which, was)
-    else => false
-  }
-}
-
-// Whether the job has been canceled or confirmed between these.
-spec fn has_just_ended(was: Job?, now: Job?) -> Bool {
-  now is none or (was?.status is some(:assigned(_)) and now?.status is some(:done(_)))
-}
-
-// Whether the caller means the job's present assignment, and may end it.
-spec fn names_assignment(caller: Caller, which: AssignmentRef, job: Job?) -> Bool {
-  some(Job { status: :assigned(lathe), assignment, .. }) = job else return false
-  match caller {
-    :planner => which.lathe is none and which.number == assignment
-    :terminal(own) =>
-      own == lathe and which.lathe == own and (which.number is none or which.number == assignment)
-  }
-}
-
-// Whether the job is done, and the caller is a planner or the lathe that did it.
-spec fn may_confirm_again(caller: Caller, which: AssignmentRef, job: Job?) -> Bool {
-  some(Job { status: :done(lathe), .. }) = job else return false
-  match caller {
-    :planner => which.lathe is none
-    :terminal(own) => own == lathe and which.lathe == own
-  }
-}
-
-// The job and the number of a request that gives one.
-spec fn number_given(command: Command) -> (JobName, Int)? {
-  match command {
-    :confirm(job, which) | :hand_back(job, which) | :decline(job, _, which) =>
-      (job, try which.number)
-    else => none
-  }
 }
 
 pub fn answer(state: State, query: Query) -> Text {
