@@ -109,7 +109,7 @@ spec fn Call.touches_only_numbered_job(self, after: State) -> Bool {
 spec fn Call.keeps_planner_off_running_jobs(self, after: State) -> Bool {
   every name: JobName {
     if @caller is :planner and @before.saved_job(name) is some(job) and job.status is :assigned(_) {
-      is_same_but_for_marks(some(job), after.saved_job(name))
+      differs_only_in_hold_declines_or_rush(job, after.saved_job(name))
         or (@command is :confirm(named, which) | :hand_back(named, which)
           and named == name
           and which.lathe is none
@@ -264,6 +264,15 @@ spec fn asks_for_move(
       command is :confirm(job, which) and job == name and names_assignment(caller, which, was)
     else => false
   }
+}
+
+spec fn differs_only_in_hold_declines_or_rush(was: Job, now: Job?) -> Bool {
+  now is some(later) and identical(later, Job {
+    ..was,
+    hold: later.hold,
+    declines: later.declines,
+    is_rushed: later.is_rushed,
+  })
 }
 
 // Whether the job has been canceled or confirmed between these.

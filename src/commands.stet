@@ -6,7 +6,7 @@ import ./protocol { Command, Query }
 import ./rejection { Rejection }
 import ./replies
 import ./shop { AssignmentRef, Job, JobName, LatheName, Status, Tool }
-import ./state { State, is_same_but_for_marks }
+import ./state { State }
 
 pub fn run(edit state: State, caller: Caller, command: Command) -> Text {
   // Each rule that is only named here is in src/command_terms.stet, under the same heading.
@@ -143,7 +143,7 @@ pub fn answer(state: State, query: Query) -> Text {
     :lathes => state.lathes.all()
       .map(row => replies.lathe_line(row.key(), row.value(), state.job_on(row.key())?.0))
     :tools => state.tool_places().map(((tool, place)) => replies.tool_line(tool, place))
-    :queue => state.queue().map(((name, job)) => replies.job_line(name, job))
+    :queue => state.queue().map(((name, job)) => replies.job_summary(name, job))
     :blocked => state.blocked_jobs().map(((name, obstacle)) => replies.blocked_line(name, obstacle))
     :job(name) => replies.job_lines(name, state.job(name))
   }

@@ -281,12 +281,12 @@ test "younger jobs can't starve one that needs two shared tools by taking turns 
 
   // BOTH is now due, so X is reserved, even against a younger job that's due too.
   expect ask(edit shop, "L1", "DONE X1") == "OK 0"
-  expect plan(edit shop, "ADD RUSH 10 STEEL X 0") == "OK 0"
+  expect plan(edit shop, "ADD YOUNGER 10 STEEL X 0") == "OK 0"
   expect next_job(edit shop, "L1", "X") == ""
 
   expect ask(edit shop, "L2", "DONE Y1") == "OK 0"
   expect run_job(edit shop, "BIG", "-") == "BOTH"
-  expect next_job(edit shop, "L1", "-") == "RUSH"
+  expect next_job(edit shop, "L1", "-") == "YOUNGER"
 }
 
 test "a job that has lost its only lathe reserves nothing" {
@@ -309,19 +309,23 @@ test "the look ahead doesn't count on a shared tool that's coming out" {
 
 test "no request needs room for another copy of the queued jobs' tools" {
   tools = List.filled_by(100, i => "T{i.zero_pad(31)}").join(",")
-  var shop =
-    shop_with(["LATHE L1 100 20 STEEL", "LATHE L2 100 20 STEEL", "SHARE X", "ADD HELD 9 STEEL A"])
-  expect next_job(edit shop, "L2", "A") == "HELD"
+  var shop = shop_with([
+    "LATHE L1 100 20 STEEL",
+    "LATHE L2 100 20 STEEL",
+    "SHARE X",
+    "ADD RUNNING 9 STEEL A",
+  ])
+  expect next_job(edit shop, "L2", "A") == "RUNNING"
   for i in 0..200 { expect plan(edit shop, "ADD J{i} 9 STEEL {tools}") == "OK 0" }
   expect plan(edit shop, "ADD EASY 9 STEEL A") == "OK 0"
 
   requests: List<(LatheName?, Text)> = [
     ("L1", "NEXT A"),  // This passes over all of the large jobs.
     ("L2", "NEXT A"),
-    ("L2", "DONE HELD"),
-    ("L2", "RETURN HELD"),
-    (none, "DONE HELD 1"),
-    (none, "RETURN HELD 1"),
+    ("L2", "DONE RUNNING"),
+    ("L2", "RETURN RUNNING"),
+    (none, "DONE RUNNING 1"),
+    (none, "RETURN RUNNING 1"),
     (none, "LATHE L3 1 20 STEEL"),
     (none, "RETIRE L1"),
     (none, "SHARE A"),
@@ -330,7 +334,7 @@ test "no request needs room for another copy of the queued jobs' tools" {
     (none, "CANCEL J0"),
     (none, "HOLD J0 WHY"),
     (none, "RELEASE J0"),
-    ("L2", "DECLINE HELD WHY"),
+    ("L2", "DECLINE RUNNING WHY"),
     (none, "RELEASE J0 L1"),
     (none, "RUSH J0"),
     (none, "UNRUSH J0"),

@@ -289,11 +289,11 @@ test "a repeat isn't answered from a change that's still being saved" {
   (sign_in, request, status) = each(
     ("PLANNER Secret-of-planner-ann", "ADD NEW 9 STEEL A", "NEW 9 STEEL 0/3 A QUEUED"),
     ("TERMINAL Secret-of-lathe-L2", "NEXT B", "WAITING 9 STEEL 0/3 B ASSIGNED L2 2"),
-    ("TERMINAL Secret-of-lathe-L1", "DONE HELD", "HELD 9 STEEL 0/3 A DONE L1"),
+    ("TERMINAL Secret-of-lathe-L1", "DONE RUNNING", "RUNNING 9 STEEL 0/3 A DONE L1"),
   )
   with_server(() => {
-    open_shop(["HELD 9 STEEL A", "WAITING 9 STEEL B"])
-    expect send("L1", "NEXT A") == "OK 1\nRUN HELD 9 STEEL 0/3"
+    open_shop(["RUNNING 9 STEEL A", "WAITING 9 STEEL B"])
+    expect send("L1", "NEXT A") == "OK 1\nRUN RUNNING 9 STEEL 0/3"
     for connection in ["first", "second"] { expect send(connection, sign_in) == "OK 0" }
 
     set_disk_fault(:slow(3s))
@@ -565,11 +565,11 @@ test "of lathes that report one tool at once, each but the first is warned of th
     open_shop([])
     replies = simulate(only: [], () => tasks.map(lathes, lathe => send(lathe, "NEXT X")))
 
-    var holder = lathes[replies.find("OK 0") else panic("one of them is first")]
+    var reporter = lathes[replies.find("OK 0") else panic("one of them is first")]
     for _ in 0..2 {
-      holder = lathes[replies.find("OK 1\nCHECK X {holder}") else panic("the next is warned")]
+      reporter = lathes[replies.find("OK 1\nCHECK X {reporter}") else panic("the next is warned")]
     }
 
-    expect send("ann", "TOOLS") == "OK 1\nX {holder}"
+    expect send("ann", "TOOLS") == "OK 1\nX {reporter}"
   })
 }

@@ -61,9 +61,9 @@ fn Model.has_machine_for(self, order: Order) -> Bool {
 }
 
 fn Model.set_lathe(edit self, machine: Machine) -> Text {
-  if @order_on(machine.name) is some(held) {
+  if @order_on(machine.name) is some(order) {
     shrinks = @machines.any(was => was.name == machine.name and was.positions > machine.positions)
-    if shrinks or not machine.fits(held) { return "ERR lathe_busy" }
+    if shrinks or not machine.fits(order) { return "ERR lathe_busy" }
   }
 
   @machines.retain(other => other.name != machine.name)

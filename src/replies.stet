@@ -23,15 +23,16 @@ pub fn lathe_line(name: LatheName, lathe: Lathe, job: JobName?) -> Text {
 
 pub fn tool_line(tool: Tool, place: LatheName?) -> Text { "{tool} {name_word(place)}" }
 
-pub fn job_line(name: JobName, job: Job) -> Text {
+// This is a job's line in QUEUE, and it's also how RUN and JOB describe the job.
+pub fn job_summary(name: JobName, job: Job) -> Text {
   "{name} {diameter_word(job.needs.diameter)} {job.needs.material} {job.skips}/{job.skip_limit}"
 }
 
-// Returns the job's details, and then a line for its rush, its hold and each decline.
+// Returns the reply to JOB: its status, and then a line for its rush, its hold and each decline.
 pub fn job_lines(name: JobName, job: Job) -> List<Text> {
-  claim result.first() == job_details(name, job)
+  claim result.first() == status_line(name, job)
 
-  var lines: List<Text> = [job_details(name, job)]
+  var lines: List<Text> = [status_line(name, job)]
   if job.is_rushed { lines.push("RUSHED") }
   if job.hold is some(reason) { lines.push("HELD {reason}") }
   for lathe in job.declines.keys().sorted() { lines.push("DECLINED {lathe} {job.declines[lathe]}") }
@@ -39,7 +40,7 @@ pub fn job_lines(name: JobName, job: Job) -> List<Text> {
   lines
 }
 
-fn job_details(name: JobName, job: Job) -> Text {
+fn status_line(name: JobName, job: Job) -> Text {
   claim if job.status is :assigned(lathe) { result.ends_with("ASSIGNED {lathe} {job.assignment}") }
 
   status = match job.status {
@@ -48,7 +49,7 @@ fn job_details(name: JobName, job: Job) -> Text {
     :done(lathe) => "DONE {lathe}"
   }
 
-  "{job_line(name, job)} {names_word(job.needs.tools)} {status}"
+  "{job_summary(name, job)} {names_word(job.needs.tools)} {status}"
 }
 
 pub fn blocked_line(name: JobName, obstacle: Obstacle) -> Text {
@@ -82,7 +83,7 @@ pub fn next_lines(found: Work?, disputed: [(Tool, LatheName)]) -> List<Text> {
 
   checks = disputed.map(((tool, lathe)) => "CHECK {tool} {lathe}")
   work = found else return checks
-  var lines: List<Text> = ["RUN {job_line(work.name, work.job)}"]
+  var lines: List<Text> = ["RUN {job_summary(work.name, work.job)}"]
   if work.job.hold is some(reason) { lines.push("HELD {reason}") }
   lines + checks + change_lines(work)
 }

@@ -111,11 +111,11 @@ test "an assignment's number can't be changed, used again or left for a later on
   expect broken_rule(state => { state.assignments = 1 }) == rule
 }
 
-// Returns the rule that's broken by giving J2 to L2, after a planner or a terminal has marked it.
-fn rule_broken_by_assigning(mark: fn(edit Job)) -> Text? {
+// Returns the rule that's broken by giving J2 to L2, after this edit has held or declined it.
+fn rule_broken_by_assigning(set_aside: fn(edit Job)) -> Text? {
   var before = sample_state()
   before.shared_tools.remove("X")
-  expect before.jobs.update("J2", job => mark(edit job))
+  expect before.jobs.update("J2", job => set_aside(edit job))
   rule_broken_since(before, state => assign_j2(edit state, "L2"))
 }
 

@@ -118,7 +118,7 @@ fn State.assign_job(edit self, station: Station, mounted: Set<Tool>) {
   (name, job) = queue[choice.chosen]
   prove every tool in job.needs.tools {
     every other: JobName {
-      if @holds(other, tool) { not @is_shared(tool) }
+      if @is_using(other, tool) { not @is_shared(tool) }
     }
   }
 

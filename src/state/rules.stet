@@ -43,7 +43,7 @@ pub State is saved_state.Stored {
     kept_numbers = tx.keeps_rule("an assignment takes a new number, and keeps it", numbered_afresh)
     proved require kept_numbers
 
-    stays_aside = after.all_job_changes(before, (was, now) => respects_marks(was, now))
+    stays_aside = after.all_job_changes(before, (was, now) => respects_holds_and_declines(was, now))
     kept_aside = tx.keeps_rule("a job isn't given out against a hold or a decline", stays_aside)
     proved require kept_aside
 
@@ -113,7 +113,7 @@ fn number_may_follow(was: Job?, now: Job?, last_before: Size, last_after: Size) 
   }
 }
 
-fn respects_marks(was: Job?, now: Job?) -> Bool {
+fn respects_holds_and_declines(was: Job?, now: Job?) -> Bool {
   (some(earlier), some(later)) = (was, now) else return true
   (:queued, :assigned(lathe)) = (earlier.status, later.status) else return true
   earlier.hold is none and not earlier.declines.has(lathe)

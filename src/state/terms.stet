@@ -53,15 +53,16 @@ spec fn State.has_no_live_rival(self, name: JobName, job: Job) -> Bool {
 pub spec fn State.is_shared(self, tool: Tool) -> Bool { @shared_tools.row(tool) is not none }
 
 spec fn State.is_in_use(self, tool: Tool) -> Bool {
-  any name: JobName { @holds(name, tool) }
+  any name: JobName { @is_using(name, tool) }
 }
 
-spec fn State.holds(self, name: JobName, tool: Tool) -> Bool {
+// The job is assigned, and needs the tool.
+spec fn State.is_using(self, name: JobName, tool: Tool) -> Bool {
   @jobs.row(name) is some(job) and job.status is :assigned(_) and job.needs.tools.has(tool)
 }
 
 spec fn State.is_needed_on(self, tool: Tool, lathe: LatheName) -> Bool {
-  any name: JobName { @holds(name, tool) and @is_on(name, lathe) }
+  any name: JobName { @is_using(name, tool) and @is_on(name, lathe) }
 }
 
 // The tool is shared, and this lathe's job needs it, or no lathe's does and it was last seen here.
@@ -166,7 +167,9 @@ pub spec fn State.shares_safely(self) -> Bool {
   every tool: Tool {
     every first: JobName {
       every second: JobName {
-        if @holds(first, tool) and @holds(second, tool) { first == second or not @is_shared(tool) }
+        if @is_using(first, tool) and @is_using(second, tool) {
+          first == second or not @is_shared(tool)
+        }
       }
     }
   }
@@ -208,17 +211,6 @@ spec fn only_skipped(was: Job?, now: Job?, is_passed_over: Bool) -> Bool {
     and identical(later.declines, earlier.declines)
     and later.is_rushed == earlier.is_rushed
     and later.skips == earlier.skips + if is_passed_over { 1 } else { 0 }
-}
-
-// The job is as it was, but for its hold, its declines and its rush.
-pub spec fn is_same_but_for_marks(was: Job?, now: Job?) -> Bool {
-  earlier = was else return now is none
-  now is some(later) and identical(later, Job {
-    ..earlier,
-    hold: later.hold,
-    declines: later.declines,
-    is_rushed: later.is_rushed,
-  })
 }
 
 // The job is as it was, but for any decline by this lathe, which is gone.

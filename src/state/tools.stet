@@ -67,7 +67,7 @@ fn State.tool_users(self, is_wanted: pure fn(Tool) -> Bool) -> Map<Tool, LatheNa
 
   prove every name: JobName {
     every tool: Tool {
-      if @holds(name, tool) and is_wanted(tool) { users.has(tool) }
+      if @is_using(name, tool) and is_wanted(tool) { users.has(tool) }
     }
   }
 
