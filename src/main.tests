@@ -13,23 +13,47 @@ const planner_tokens = "PLANNER_TOKENS=ann:Secret-of-planner-ann"
 const lathe_tokens =
   "LATHE_TOKENS=L1:Secret-of-lathe-L1,l2:Secret-of-lathe-L2,L3:Secret-of-lathe-L3"
 
-// Starts the server, with a planner signed in on the connection "ann".
+const lathes: List<Text> = ["L1", "L2", "L3"]
+
+// Starts the server, with everyone signed in.
 fn with_server(scenario: fn()) {
   scenarios.run(
     main,
     settings: ["--listen", "127.0.0.1:8090", planner_tokens, lathe_tokens],
     () => {
-      sign_in_planner("ann")
+      sign_in_everyone()
       scenario()
     },
   )
+}
+
+// Stops the server with `kill` or `power_loss`, starts it again, and signs everyone back in.
+fn restart_after(stop: fn()) {
+  stop()
+  drop_connections()
+  start_again()
+}
+
+fn start_again() {
+  start([])
+  sign_in_everyone()
+}
+
+// The planner is on the connection "ann", and each terminal is on one with its lathe's name.
+fn sign_in_everyone() {
+  sign_in_planner("ann")
+  for lathe in lathes { sign_in_terminal(lathe) }
+}
+
+fn drop_connections() {
+  close("ann")
+  for lathe in lathes { close(lathe) }
 }
 
 fn sign_in_planner(connection: Str) {
   expect send(connection, "PLANNER Secret-of-planner-ann") == "OK 0"
 }
 
-// The connection has the lathe's name.
 fn sign_in_terminal(lathe: Str) {
   expect send(lathe, "TERMINAL Secret-of-lathe-{lathe}") == "OK 0"
 }
@@ -46,10 +70,8 @@ test "lathes survive a power failure" {
     expect send("ann", "RETIRE L2") == "OK 0"
     expect send("ann", "RETIRE L2") == "ERR no_such_lathe"
 
-    power_loss()
-    start([])
-    sign_in_planner("after")
-    expect send("after", "LATHES") == "OK 1\nL1 3 20.5 BRASS,STEEL -"
+    restart_after(power_loss)
+    expect send("ann", "LATHES") == "OK 1\nL1 3 20.5 BRASS,STEEL -"
   })
 }
 
@@ -58,8 +80,8 @@ test "a line that isn't a command closes the connection, and the lines after it 
     reply = write_bytes("ann", "HELLO\nLATHE L1 3 20 STEEL\n", 1s)
     expect reply.bytes() == "ERR unknown_command\n"
     expect reply.is_closed()
-    sign_in_planner("after")
-    expect send("after", "LATHES") == "OK 0"
+    sign_in_planner("other")
+    expect send("other", "LATHES") == "OK 0"
   })
 }
 
@@ -88,7 +110,6 @@ test "nothing runs without the right kind of token" {
 
 test "a terminal may look, but not plan" {
   with_server(() => {
-    sign_in_terminal("L1")
     expect send("L1", "LATHE L1 3 20 STEEL") == "ERR not_allowed"
     expect send("L1", "LATHES") == "OK 0"
   })
@@ -172,15 +193,9 @@ test "the server starts just when every token in a list can sign in" (seed: u64)
 
 // ## Races and failures
 
-const lathes: List<Text> = ["L1", "L2", "L3"]
-
-// Sets up three lathes with their terminals, the shared tool X, and these jobs.
+// Sets up three lathes, the shared tool X, and these jobs.
 fn open_shop(jobs: [Str]) {
-  for lathe in lathes {
-    expect send("ann", "LATHE {lathe} 3 20 STEEL") == "OK 0"
-    sign_in_terminal(lathe)
-  }
-
+  for lathe in lathes { expect send("ann", "LATHE {lathe} 3 20 STEEL") == "OK 0" }
   expect send("ann", "SHARE X") == "OK 0"
   for job in jobs { expect send("ann", "ADD {job}") == "OK 0" }
 }
@@ -220,12 +235,11 @@ test "assignments and skips outlast a dropped connection, a long wait and a powe
   with_server(() => {
     open_shop(["OLD 9 STEEL X,B 1", "NEW 9 STEEL X"])
     expect send("L1", "NEXT X") == "OK 1\nRUN NEW 9 STEEL 0/3"
-    for lathe in lathes { close(lathe) }
+    drop_connections()
     wait(72h)
     power_loss()
-    start([])
+    start_again()
 
-    for lathe in lathes { sign_in_terminal(lathe) }
     expect send("L2", "NEXT B") == "OK 0"
     expect send("L1", "DONE NEW") == "OK 0"
     expect send("L2", "NEXT B") == "OK 2\nRUN OLD 9 STEEL 1/1\nLOAD X FROM L1"
@@ -253,14 +267,12 @@ test "whatever fails, a confirmed job is either still assigned or done for good"
     expect send("L1", "NEXT A") == "OK 1\nRUN J 9 STEEL 0/3"
     reply = simulate(() => send("L1", "DONE J"))
 
-    power_loss()
-    start([])
-    sign_in_planner("after")
-    status = send("after", "JOB J").trim_prefix("OK 1\nJ 9 STEEL 0/3 A ")
+    restart_after(power_loss)
+    status = send("ann", "JOB J").trim_prefix("OK 1\nJ 9 STEEL 0/3 A ")
     expect status is "ASSIGNED L1 1" | "DONE L1"
     if reply == "OK 0" { expect status == "DONE L1" }
     if reply == "ERR not_saved" { expect status == "ASSIGNED L1 1" }
-    expect send("after", "ADD J 9 STEEL A") == "ERR job_exists"
+    expect send("ann", "ADD J 9 STEEL A") == "ERR job_exists"
   })
 }
 
@@ -302,11 +314,12 @@ test "a repeat isn't answered from a change that's still being saved" {
     }
 
     expect write_bytes("second", "", 10s).bytes() != ""
-    power_loss()
-    set_disk_fault(:ok)
-    start([])
-    sign_in_planner("after")
-    expect send("after", "JOB {status.cut(' ').0}") == "OK 1\n{status}"
+    restart_after(() => {
+      power_loss()
+      set_disk_fault(:ok)
+    })
+
+    expect send("ann", "JOB {status.cut(' ').0}") == "OK 1\n{status}"
   })
 }
 
@@ -314,9 +327,7 @@ test "a repeat isn't answered from a change that's still being saved" {
 
 const run_a = "OK 2\nRUN A 9 STEEL 0/3\nLOAD X"
 
-fn status_of_a(connection: Str) -> Text {
-  send(connection, "JOB A").trim_prefix("OK 1\nA 9 STEEL 0/3 X ")
-}
+fn status_of_a() -> Text { send("ann", "JOB A").trim_prefix("OK 1\nA 9 STEEL 0/3 X ") }
 
 test "a number isn't given again after its job is canceled and the server is killed" {
   with_server(() => {
@@ -324,16 +335,12 @@ test "a number isn't given again after its job is canceled and the server is kil
     expect send("L1", "NEXT -") == run_a
     expect send("L1", "RETURN A") == "OK 0"
     expect send("ann", "CANCEL A") == "OK 0"
-    close("L1")
-    kill()
-    start([])
+    restart_after(kill)
 
-    sign_in_planner("after")
-    sign_in_terminal("L1")
-    expect send("after", "ADD A 9 STEEL X") == "OK 0"
+    expect send("ann", "ADD A 9 STEEL X") == "OK 0"
     expect send("L1", "NEXT -") == run_a
-    expect send("after", "DONE A 1") == "ERR not_assigned"
-    expect status_of_a("after") == "ASSIGNED L1 2"
+    expect send("ann", "DONE A 1") == "ERR not_assigned"
+    expect status_of_a() == "ASSIGNED L1 2"
   })
 }
 
@@ -343,9 +350,9 @@ test "a number isn't shown until it's on disk" {
     open_shop(["A 9 STEEL X"])
     set_disk_fault(:slow(3s))
     expect write_bytes("L1", "NEXT -\n", 1s).bytes() == ""
-    expect status_of_a("ann") == "QUEUED"
+    expect status_of_a() == "QUEUED"
     expect write_bytes("L1", "", 10s).bytes() == "{run_a}\n"
-    expect status_of_a("ann") == "ASSIGNED L1 1"
+    expect status_of_a() == "ASSIGNED L1 1"
   })
 }
 
@@ -365,7 +372,7 @@ test "of planners who hand back a job at once, one does, and a lathe that takes 
 
     expect (first, second) is ("OK 0", "ERR not_assigned") | ("ERR not_assigned", "OK 0")
     expect work == run_a or work == "OK 0"
-    expect status_of_a("ann") == if work == run_a { "ASSIGNED L2 2" } else { "QUEUED" }
+    expect status_of_a() == if work == run_a { "ASSIGNED L2 2" } else { "QUEUED" }
   })
 }
 
@@ -385,20 +392,11 @@ test "whenever a request from a terminal's old connection arrives, the lathe kee
     expect (late, repeat) is ("OK 0", "ERR not_assigned") | ("ERR not_assigned", "OK 0")
     expect work == run_a
     expect send("old", "RETURN A 1") == "ERR not_assigned"
-    expect status_of_a("ann") == "ASSIGNED L1 2"
+    expect status_of_a() == "ASSIGNED L1 2"
   })
 }
 
 // ## Holds and declines
-
-// Afterwards the planner is on the connection "after".
-fn kill_and_start_again() {
-  for lathe in lathes { close(lathe) }
-  kill()
-  start([])
-  sign_in_planner("after")
-  for lathe in lathes { sign_in_terminal(lathe) }
-}
 
 test "a decline outlasts a kill and another lathe's assignment, and goes when the job is done" {
   with_server(() => {
@@ -406,14 +404,14 @@ test "a decline outlasts a kill and another lathe's assignment, and goes when th
     expect send("L1", "NEXT T") == "OK 1\nRUN A 9 STEEL 0/0"
     expect send("L1", "DECLINE A CHATTER") == "OK 0"
     expect send("L1", "DECLINE A OTHER") == "ERR not_assigned"
-    kill_and_start_again()
+    restart_after(kill)
 
     expect send("L1", "NEXT T") == "OK 2\nRUN B 9 STEEL 0/3\nLOAD U"
-    expect send("after", "BLOCKED") == "OK 0"
+    expect send("ann", "BLOCKED") == "OK 0"
     expect send("L2", "NEXT T") == "OK 1\nRUN A 9 STEEL 0/0"
-    expect send("after", "JOB A") == "OK 2\nA 9 STEEL 0/0 T ASSIGNED L2 3\nDECLINED L1 CHATTER"
+    expect send("ann", "JOB A") == "OK 2\nA 9 STEEL 0/0 T ASSIGNED L2 3\nDECLINED L1 CHATTER"
     expect send("L2", "DONE A") == "OK 0"
-    expect send("after", "JOB A") == "OK 1\nA 9 STEEL 0/0 T DONE L2"
+    expect send("ann", "JOB A") == "OK 1\nA 9 STEEL 0/0 T DONE L2"
   })
 }
 
@@ -425,13 +423,13 @@ test "a hold outlasts a hand back and a kill, and goes when the job is canceled"
     expect send("ann", "BLOCKED") == "OK 0"
     expect send("L1", "NEXT T") == "OK 2\nRUN A 9 STEEL 0/3\nHELD DRAWING"
     expect send("ann", "RETURN A 1") == "OK 0"
-    kill_and_start_again()
+    restart_after(kill)
 
     expect send("L2", "NEXT T") == "OK 0"
-    expect send("after", "HOLD A CUSTOMER") == "OK 0"
-    expect send("after", "JOB A") == "OK 2\nA 9 STEEL 0/3 T QUEUED\nHELD CUSTOMER"
-    expect send("after", "CANCEL A") == "OK 0"
-    expect send("after", "ADD A 9 STEEL T") == "OK 0"
+    expect send("ann", "HOLD A CUSTOMER") == "OK 0"
+    expect send("ann", "JOB A") == "OK 2\nA 9 STEEL 0/3 T QUEUED\nHELD CUSTOMER"
+    expect send("ann", "CANCEL A") == "OK 0"
+    expect send("ann", "ADD A 9 STEEL T") == "OK 0"
     expect send("L2", "NEXT T") == "OK 1\nRUN A 9 STEEL 0/3"
   })
 }
@@ -453,10 +451,8 @@ test "whatever fails, a job is both handed back and declined, or neither" {
     expect send("L1", "NEXT -") == run_a
     reply = simulate(() => send("L1", "DECLINE A WHY"))
 
-    power_loss()
-    start([])
-    sign_in_planner("after")
-    job = send("after", "JOB A")
+    restart_after(power_loss)
+    job = send("ann", "JOB A")
     is_declined = job == "OK 2\nA 9 STEEL 0/3 X QUEUED\nDECLINED L1 WHY"
     expect is_declined or job == "OK 1\nA 9 STEEL 0/3 X ASSIGNED L1 1"
     if reply == "OK 0" { expect is_declined }
@@ -470,11 +466,11 @@ test "rushes outlast a kill, and the oldest rushed job goes first" {
   with_server(() => {
     open_shop(["A 9 STEEL T", "B 9 STEEL U,V", "C 9 STEEL T"])
     for job in ["C", "B"] { expect send("ann", "RUSH {job}") == "OK 0" }
-    kill_and_start_again()
+    restart_after(kill)
 
     expect send("L1", "NEXT T") == "OK 3\nRUN B 9 STEEL 0/3\nLOAD U\nLOAD V"
-    for _ in 0..2 { expect send("after", "UNRUSH C") == "OK 0" }
-    expect send("after", "JOB C") == "OK 1\nC 9 STEEL 0/3 T QUEUED"
+    for _ in 0..2 { expect send("ann", "UNRUSH C") == "OK 0" }
+    expect send("ann", "JOB C") == "OK 1\nC 9 STEEL 0/3 T QUEUED"
     expect send("L2", "NEXT T") == "OK 1\nRUN A 9 STEEL 1/3"
   })
 }
@@ -512,10 +508,8 @@ test "whatever fails, a rush is saved or taken back just as the planner was told
     expect send("ann", "{earlier} A") == "OK 0"
     reply = simulate(() => send("ann", "{command} A"))
 
-    power_loss()
-    start([])
-    sign_in_planner("after")
-    job = send("after", "JOB A")
+    restart_after(power_loss)
+    job = send("ann", "JOB A")
     is_rushed = job == "OK 2\nA 9 STEEL 0/3 X QUEUED\nRUSHED"
     expect is_rushed or job == "OK 1\nA 9 STEEL 0/3 X QUEUED"
     if reply == "OK 0" { expect is_rushed == (command == "RUSH") }
@@ -530,14 +524,14 @@ test "where tools were seen outlasts a kill, and a refused report doesn't use up
     open_shop([])
     for line in ["LATHE L1 3 32 STEEL", "SHARE W"] { expect send("ann", line) == "OK 0" }
     expect send("L2", "NEXT X,W") == "OK 0"
-    kill_and_start_again()
+    restart_after(kill)
 
-    expect send("after", "ADD A 25 STEEL T") == "OK 0"
+    expect send("ann", "ADD A 25 STEEL T") == "OK 0"
     expect send("L1", "NEXT X,W,T,U") == "ERR too_many_tools"
     expect send("L1", "NEXT X,W")
       == "OK 5\nRUN A 25 STEEL 0/3\nCHECK W L2\nCHECK X L2\nSWAP W T\nUNLOAD X"
     expect send("L1", "NEXT X,W") == "OK 3\nRUN A 25 STEEL 0/3\nSWAP W T\nUNLOAD X"
-    expect send("after", "TOOLS") == "OK 2\nW L1\nX L1"
+    expect send("ann", "TOOLS") == "OK 2\nW L1\nX L1"
   })
 }
 
@@ -547,15 +541,14 @@ test "a planner's DONE leaves the job's tool on its lathe, which may repeat it a
       expect send("ann", line) == "OK 0"
     }
 
-    for lathe in lathes { sign_in_terminal(lathe) }
     expect send("L1", "NEXT -") == run_a
     expect send("ann", "DONE A 1") == "OK 0"
-    kill_and_start_again()
+    restart_after(kill)
 
-    expect send("after", "TOOLS") == "OK 1\nX L1"
+    expect send("ann", "TOOLS") == "OK 1\nX L1"
     expect send("L1", "DONE A 1") == "OK 0"
     expect send("L1", "DECLINE A CHATTER 1") == "ERR not_assigned"
-    expect send("after", "ADD B 9 STEEL X") == "OK 0"
+    expect send("ann", "ADD B 9 STEEL X") == "OK 0"
     expect send("L2", "NEXT -") == "OK 2\nRUN B 9 STEEL 0/3\nLOAD X FROM L1"
   })
 }
