@@ -45,6 +45,14 @@ fn listing(lines: [Text]) -> Text { "OK {lines.size}{lines.map(line => "\n{line}
 
 fn Model.order_on(self, lathe: Str) -> Order? { @orders.first_where(order => order.lathe == lathe) }
 
+// Returns the job's place in `orders`, if it's queued or assigned.
+fn Model.find_unfinished(self, job: Str) -> Int? { @orders.find_where(order => order.name == job) }
+
+// This is the reply to a command that needs an unfinished job, and names one that isn't.
+fn Model.refusal_of(self, job: Str) -> Text {
+  if @finished.any(order => order.name == job) { "ERR not_queued" } else { "ERR no_such_job" }
+}
+
 fn Model.number_of(self, job: Str) -> Int {
   1 + (@given_out.find_last_where(name => name == job) else panic("it has been given out"))
 }
@@ -101,8 +109,7 @@ fn Model.add(edit self, order: Order) -> Text {
 }
 
 fn Model.cancel(edit self, job: Str) -> Text {
-  if @finished.any(order => order.name == job) { return "ERR not_queued" }
-  at = @orders.find_where(order => order.name == job) else return "ERR no_such_job"
+  at = @find_unfinished(job) else return @refusal_of(job)
   if @orders[at].lathe is not none { return "ERR not_queued" }
   _ = @orders.remove(at)
   @declines.retain(decline => decline.job != job)
@@ -111,8 +118,7 @@ fn Model.cancel(edit self, job: Str) -> Text {
 
 // This is RELEASE if `reason` is none.
 fn Model.hold(edit self, job: Str, reason: Text?) -> Text {
-  if @finished.any(order => order.name == job) { return "ERR not_queued" }
-  at = @orders.find_where(order => order.name == job) else return "ERR no_such_job"
+  at = @find_unfinished(job) else return @refusal_of(job)
   @orders[at].hold = reason
   if reason is not none and @orders[at].lathe is some(lathe) {
     return "OK 1\nASSIGNED {lathe} {@number_of(job)}"
@@ -128,8 +134,7 @@ fn Model.decline(edit self, lathe: Text, job: Str, reason: Text, number: Int?) -
 }
 
 fn Model.lift_decline(edit self, job: Str, lathe: Str) -> Text {
-  if @finished.any(order => order.name == job) { return "ERR not_queued" }
-  if not @orders.any(order => order.name == job) { return "ERR no_such_job" }
+  if @find_unfinished(job) is none { return @refusal_of(job) }
   if not @machines.any(machine => machine.name == lathe) { return "ERR no_such_lathe" }
   @declines.retain(decline => decline.job != job or decline.lathe != lathe)
   "OK 0"
@@ -138,8 +143,7 @@ fn Model.lift_decline(edit self, job: Str, lathe: Str) -> Text {
 // `command` is RUSH or UNRUSH, and `terminal` is none for a planner.
 fn Model.rush(edit self, terminal: Text?, command: Str, job: Str) -> Text {
   if terminal is not none { return "ERR not_allowed" }
-  if @finished.any(order => order.name == job) { return "ERR not_queued" }
-  at = @orders.find_where(order => order.name == job) else return "ERR no_such_job"
+  at = @find_unfinished(job) else return @refusal_of(job)
   @orders[at].is_rushed = command == "RUSH"
   "OK 0"
 }
@@ -152,7 +156,7 @@ fn Model.end(edit self, terminal: Text?, command: Str, job: Str, number: Int?) -
     return if is_repeat { "OK 0" } else { "ERR not_assigned" }
   }
 
-  at = @orders.find_where(order => order.name == job) else return "ERR no_such_job"
+  at = @find_unfinished(job) else return "ERR no_such_job"
   lathe = @orders[at].lathe else return "ERR not_assigned"
   if terminal is not none and terminal != lathe { return "ERR not_assigned" }
   if number is some(named) and named != @number_of(job) { return "ERR not_assigned" }
@@ -520,55 +524,43 @@ fn Day.take_rush_step(edit self) {
   @check(none, "JOB {job}", @model.details(job))
 }
 
-fn Day.compare_jobs(edit self) {
-  for number in 0..=@jobs_named { @check(none, "JOB J{number}", @model.details("J{number}")) }
+// Compares the lists after each step, and at the end of the day every job that was named.
+fn compare_day(seed: u64, steps: Int, take_step: fn(edit Day)) {
+  var day = Day.new(seed)
+  for _ in 0..steps {
+    take_step(edit day)
+    day.compare_lists()
+  }
+
+  for number in 0..=day.jobs_named {
+    day.check(none, "JOB J{number}", day.model.details("J{number}"))
+  }
 }
 
 test "the shop agrees with a plain model" (seed: u64) {
-  var day = Day.new(seed)
-  for _ in 0..100 {
-    day.take_usual_step()
-    day.compare_lists()
-  }
+  compare_day(seed, 100, day => day.take_usual_step())
 }
 
 test "it also agrees while the shop is changed, and callers make mistakes" (seed: u64) {
-  var day = Day.new(seed)
-  for _ in 0..150 {
-    if day.rng.below(3) == 0 { day.take_unusual_step() } else { day.take_usual_step() }
-    day.compare_lists()
-  }
-
-  day.compare_jobs()
+  compare_day(seed, 150, day => match day.rng.below(3) {
+    0 => day.take_unusual_step()
+    else => day.take_usual_step()
+  })
 }
 
 test "it also agrees while jobs are set aside" (seed: u64) {
-  var day = Day.new(seed)
-  for _ in 0..150 {
-    match day.rng.below(6) {
-      0 => day.take_unusual_step()
-      1..=2 => day.take_step_aside()
-      else => day.take_usual_step()
-    }
-
-    day.compare_lists()
-  }
-
-  day.compare_jobs()
+  compare_day(seed, 150, day => match day.rng.below(6) {
+    0 => day.take_unusual_step()
+    1..=2 => day.take_step_aside()
+    else => day.take_usual_step()
+  })
 }
 
 test "it also agrees while jobs are rushed" (seed: u64) {
-  var day = Day.new(seed)
-  for _ in 0..150 {
-    match day.rng.below(10) {
-      0 => day.take_unusual_step()
-      1 => day.take_step_aside()
-      2..=3 => day.take_rush_step()
-      else => day.take_usual_step()
-    }
-
-    day.compare_lists()
-  }
-
-  day.compare_jobs()
+  compare_day(seed, 150, day => match day.rng.below(10) {
+    0 => day.take_unusual_step()
+    1 => day.take_step_aside()
+    2..=3 => day.take_rush_step()
+    else => day.take_usual_step()
+  })
 }
