@@ -4,17 +4,9 @@ import ./sample_shop { ask, plan, shop_with, two_lathes_with }
 import ./shop { LatheName }
 import ./state { State }
 
-const lathes: List<LatheName> = ["L1", "L2", "L3"]
-
-// A needs the shared tool X.
+// This is the usual shop, in which L1 has the job A and its shared tool, under the number 1.
 fn shop_with_a_on_l1() -> State {
-  var shop = shop_with([
-    "LATHE L1 4 32 STEEL",
-    "LATHE L2 4 32 STEEL",
-    "LATHE L3 4 32 STEEL",
-    "SHARE X",
-    "ADD A 9 STEEL X",
-  ])
+  var shop = two_lathes_with(["A 9 STEEL X"])
   take_a(edit shop, "L1")
   shop
 }
@@ -30,6 +22,7 @@ fn status(edit shop: State, job: Str) -> Text {
 
 test "a planner's late request leaves a job with the lathe that has since taken it" {
   var shop = shop_with_a_on_l1()
+  expect plan(edit shop, "LATHE L3 3 20 STEEL") == "OK 0"
   expect plan(edit shop, "JOB A") == "OK 1\nA 9 STEEL 0/3 X ASSIGNED L1 1"
   expect plan(edit shop, "RETURN A 1") == "OK 0"
   take_a(edit shop, "L2")
@@ -141,6 +134,8 @@ test "nobody can confirm a job that has been handed back, even by its last numbe
 }
 
 // ## Any delay, and any number of repeats
+
+const lathes: List<LatheName> = ["L1", "L2", "L3"]
 
 // A lathe's time with a job, known by the step at which it began.
 data Spell { lathe: LatheName, job: Text, began: Int }

@@ -1,4 +1,4 @@
-import ./sample_shop { ask, plan, shop_with, two_lathes_with }
+import ./sample_shop { ask, plan, plan_all, shop_with, two_lathes_with }
 
 test "a job is listed while it's held, or its shared tool is reserved or in use" {
   var shop = two_lathes_with(["A 9 STEEL X 0", "B 9 STEEL X"])
@@ -24,7 +24,7 @@ test "a job that its only lathe has declined is listed so until that lathe is re
   expect plan(edit shop, "JOB A")
     == "OK 3\nA 25 STEEL 0/0 X QUEUED\nHELD DRAWING\nDECLINED L1 COLLET"
 
-  for line in ["RELEASE A", "LATHE L1 4 32 STEEL"] { expect plan(edit shop, line) == "OK 0" }
+  plan_all(edit shop, ["RELEASE A", "LATHE L1 4 32 STEEL"])
   expect plan(edit shop, "BLOCKED") == "OK 1\nA DECLINED"
   expect plan(edit shop, "RETIRE L1") == "OK 0"
   expect plan(edit shop, "BLOCKED") == "OK 1\nA NO_LATHE"

@@ -1,5 +1,5 @@
 import tasks
-import ./sample_shop { ask, plan, shop_with, two_lathes_with }
+import ./sample_shop { ask, plan, plan_all, shop_with, two_lathes_with }
 import ./shop { LatheName }
 
 // ## Planning
@@ -74,13 +74,9 @@ test "a report has to suit a known lathe" {
   expect plan(edit shop, "NEXT A") == "ERR not_allowed"
 }
 
+// This is the usual shop, with J1 given out and J2 still queued.
 fn shop_with_j1_on_l1() -> State {
-  var shop = shop_with([
-    "LATHE L1 2 20 STEEL",
-    "LATHE L2 2 20 STEEL",
-    "ADD J1 10 STEEL A",
-    "ADD J2 10 STEEL B",
-  ])
+  var shop = two_lathes_with(["J1 10 STEEL A", "J2 10 STEEL B"])
   expect next_job(edit shop, "L1", "A") == "J1"
   shop
 }
@@ -93,8 +89,8 @@ test "a job stays with its lathe" {
   expect ask(edit shop, "L2", "RETURN J1") == "ERR not_assigned"
   expect plan(edit shop, "CANCEL J1") == "ERR not_queued"
   expect plan(edit shop, "RETIRE L1") == "ERR lathe_busy"
-  expect plan(edit shop, "LATHE L1 2 9 STEEL") == "ERR lathe_busy"
-  expect plan(edit shop, "LATHES") == "OK 2\nL1 2 20 STEEL J1\nL2 2 20 STEEL J2"
+  expect plan(edit shop, "LATHE L1 3 9 STEEL") == "ERR lathe_busy"
+  expect plan(edit shop, "LATHES") == "OK 2\nL1 3 32 STEEL J1\nL2 3 20 STEEL J2"
 }
 
 test "a lathe can't lose positions until its job ends, though it can be changed in other ways" {
@@ -216,15 +212,9 @@ test "the tool that stays is the one that's likely to be wanted soonest" {
 
 // ## Shared tools
 
-// X and Y are shared, and only BIG takes bars over 20 mm.
-fn sharing_shop(jobs: [Str]) -> State {
-  lathes = ["LATHE L1 3 20 STEEL", "LATHE L2 3 20 STEEL", "LATHE BIG 3 40 STEEL"]
-  shop_with(lathes[..] + ["SHARE X", "SHARE Y"] + jobs)
-}
-
 test "a job waits for a shared tool until the job that has it ends" {
   limit = each(0, 3)
-  var shop = sharing_shop(["ADD J1 10 STEEL X {limit}", "ADD J2 10 STEEL x {limit}"])
+  var shop = two_lathes_with(["J1 10 STEEL X {limit}", "J2 10 STEEL x {limit}"])
   expect next_job(edit shop, "L1", "-") == "J1"
   (report, reply) = each(("-", "OK 0"), ("X", "OK 1\nCHECK X L1"))
   expect ask(edit shop, "L2", "NEXT {report}") == reply
@@ -235,7 +225,8 @@ test "a job waits for a shared tool until the job that has it ends" {
 }
 
 test "a shared tool is looked for on the lathe that last reported it" {
-  var shop = sharing_shop([])
+  var shop = two_lathes_with([])
+  expect plan(edit shop, "SHARE Y") == "OK 0"
   expect next_job(edit shop, "L1", "X,Y") == ""
   expect next_job(edit shop, "L1", "X") == ""
   expect plan(edit shop, "SHARE X") == "OK 0"
@@ -248,7 +239,7 @@ test "a shared tool is looked for on the lathe that last reported it" {
 }
 
 test "a tool can't become shared while two lathes are using it" {
-  var shop = sharing_shop(["ADD J1 10 STEEL A", "ADD J2 10 STEEL A"])
+  var shop = two_lathes_with(["J1 10 STEEL A", "J2 10 STEEL A"])
   expect next_job(edit shop, "L1", "-") == "J1"
   expect next_job(edit shop, "L2", "-") == "J2"
   expect plan(edit shop, "SHARE A") == "ERR tool_busy"
@@ -263,43 +254,40 @@ test "a tool can't become shared while two lathes are using it" {
 }
 
 test "a shared tool comes out if the job doesn't need it, which counts as a change" {
-  var shop = sharing_shop(["ADD WITHOUT 10 STEEL A", "ADD WITH 10 STEEL X"])
+  var shop = two_lathes_with(["WITHOUT 10 STEEL A", "WITH 10 STEEL X"])
   expect run_job(edit shop, "L1", "A,X") == "WITH"
   expect changes_for(edit shop, "L1", "A,X") == "UNLOAD X"
 }
 
 test "younger jobs can't starve one that needs two shared tools by taking turns with them" {
-  var shop = sharing_shop([
-    "ADD BOTH 30 STEEL X,Y 2",
-    "ADD X1 10 STEEL X",
-    "ADD Y1 10 STEEL Y",
-    "ADD X2 10 STEEL X",
-  ])
-  expect next_job(edit shop, "L1", "X") == "X1"
-  expect next_job(edit shop, "L2", "Y") == "Y1"
-  expect next_job(edit shop, "BIG", "-") == ""
+  // Two small lathes take the turns, while L1 is idle.
+  var shop =
+    two_lathes_with(["BOTH 30 STEEL X,Y 2", "X1 10 STEEL X", "Y1 10 STEEL Y", "X2 10 STEEL X"])
+  plan_all(edit shop, ["LATHE L3 3 20 STEEL", "SHARE Y"])
+  expect next_job(edit shop, "L2", "X") == "X1"
+  expect next_job(edit shop, "L3", "Y") == "Y1"
+  expect next_job(edit shop, "L1", "-") == ""
 
   // BOTH is now due, so X is reserved, even against a younger job that's due too.
-  expect ask(edit shop, "L1", "DONE X1") == "OK 0"
+  expect ask(edit shop, "L2", "DONE X1") == "OK 0"
   expect plan(edit shop, "ADD YOUNGER 10 STEEL X 0") == "OK 0"
-  expect next_job(edit shop, "L1", "X") == ""
+  expect next_job(edit shop, "L2", "X") == ""
 
-  expect ask(edit shop, "L2", "DONE Y1") == "OK 0"
-  expect run_job(edit shop, "BIG", "-") == "BOTH"
-  expect next_job(edit shop, "L1", "-") == "YOUNGER"
+  expect ask(edit shop, "L3", "DONE Y1") == "OK 0"
+  expect run_job(edit shop, "L1", "-") == "BOTH"
+  expect next_job(edit shop, "L2", "-") == "YOUNGER"
 }
 
 test "a job that has lost its only lathe reserves nothing" {
-  var shop = sharing_shop(["ADD WIDE 30 STEEL X 0", "ADD NARROW 10 STEEL X"])
-  expect next_job(edit shop, "L1", "-") == ""
-  expect plan(edit shop, "RETIRE BIG") == "OK 0"
-  expect next_job(edit shop, "L1", "-") == "NARROW"
+  var shop = two_lathes_with(["WIDE 30 STEEL X 0", "NARROW 10 STEEL X"])
+  expect next_job(edit shop, "L2", "-") == ""
+  expect plan(edit shop, "RETIRE L1") == "OK 0"
+  expect next_job(edit shop, "L2", "-") == "NARROW"
   expect plan(edit shop, "QUEUE") == "OK 1\nWIDE 30 STEEL 0/0"
 }
 
 test "the look ahead doesn't count on a shared tool that's coming out" {
-  var shop =
-    sharing_shop(["ADD NOW 10 STEEL C,D 0", "ADD LAST 10 STEEL A,X", "ADD SOON 10 STEEL B"])
+  var shop = two_lathes_with(["NOW 10 STEEL C,D 0", "LAST 10 STEEL A,X", "SOON 10 STEEL B"])
   expect changes_for(edit shop, "L1", "A,B,X") == "SWAP A C; SWAP X D"
   expect ask(edit shop, "L1", "DONE NOW") == "OK 0"
   expect next_job(edit shop, "L1", "B,C,D") == "SOON"

@@ -1,5 +1,5 @@
 // Tests a planner's RUSH, and the UNRUSH that takes it back.
-import ./sample_shop { ask, plan, two_lathes_with }
+import ./sample_shop { ask, plan, plan_all, two_lathes_with }
 
 test "JOB shows a rush until a planner takes it back" {
   var shop = two_lathes_with(["A 9 STEEL T"])
@@ -49,9 +49,9 @@ test "a rushed job goes ahead of easier ones, and older ones get their skips" {
 test "a rush makes no lathe capable of a job, and takes none off its work" {
   var shop = two_lathes_with(["A 9 STEEL X"])
   expect ask(edit shop, "L1", "NEXT X") == "OK 1\nRUN A 9 STEEL 0/3"
-  for line in ["ADD B 9 STEEL T", "ADD C 9 STEEL X", "ADD D 25 STEEL T", "RUSH C", "RUSH D"] {
-    expect plan(edit shop, line) == "OK 0"
-  }
+  plan_all(edit shop, [
+    "ADD B 9 STEEL T", "ADD C 9 STEEL X", "ADD D 25 STEEL T", "RUSH C", "RUSH D",
+  ])
 
   expect plan(edit shop, "BLOCKED") == "OK 1\nC IN_USE X L1"
   expect ask(edit shop, "L2", "NEXT T") == "OK 1\nRUN B 9 STEEL 0/3"
@@ -80,13 +80,13 @@ test "a rush outlasts a decline and a hold, and overrides neither" {
 test "an assigned job's rush counts once it's handed back, and goes when it's canceled" {
   var shop = two_lathes_with(["A 9 STEEL U"])
   expect ask(edit shop, "L1", "NEXT U") == "OK 1\nRUN A 9 STEEL 0/3"
-  for line in ["ADD B 9 STEEL T", "RUSH A"] { expect plan(edit shop, line) == "OK 0" }
+  plan_all(edit shop, ["ADD B 9 STEEL T", "RUSH A"])
   expect plan(edit shop, "JOB A") == "OK 2\nA 9 STEEL 0/3 U ASSIGNED L1 1\nRUSHED"
   expect plan(edit shop, "RETURN A 1") == "OK 0"
   expect ask(edit shop, "L2", "NEXT T") == "OK 2\nRUN A 9 STEEL 0/3\nLOAD U"
 
   expect ask(edit shop, "L2", "RETURN A") == "OK 0"
-  for line in ["CANCEL A", "ADD A 9 STEEL U"] { expect plan(edit shop, line) == "OK 0" }
+  plan_all(edit shop, ["CANCEL A", "ADD A 9 STEEL U"])
   expect plan(edit shop, "JOB A") == "OK 1\nA 9 STEEL 0/3 U QUEUED"
   expect ask(edit shop, "L2", "NEXT T") == "OK 1\nRUN B 9 STEEL 0/3"
 }
@@ -127,9 +127,7 @@ test "a job that's due goes ahead of a rushed one, whichever is older, unless it
 
 test "a rushed job that has reused a canceled name still waits for a younger one that's due" {
   var shop = two_lathes_with(["A 9 STEEL U"])
-  for line in ["CANCEL A", "ADD A 9 STEEL U", "RUSH A", "ADD B 9 STEEL T 0"] {
-    expect plan(edit shop, line) == "OK 0"
-  }
+  plan_all(edit shop, ["CANCEL A", "ADD A 9 STEEL U", "RUSH A", "ADD B 9 STEEL T 0"])
 
   expect ask(edit shop, "L1", "NEXT U") == "OK 2\nRUN B 9 STEEL 0/0\nLOAD T"
   expect plan(edit shop, "QUEUE") == "OK 1\nA 9 STEEL 1/3"
@@ -143,7 +141,7 @@ test "of two due jobs the older goes first, even if the other is rushed" {
 
 test "one rush after another can't pass a job over more often than its limit" {
   var shop = two_lathes_with(["A 9 STEEL T 1", "B 9 STEEL T", "C 9 STEEL T"])
-  for line in ["RUSH B", "RUSH C"] { expect plan(edit shop, line) == "OK 0" }
+  plan_all(edit shop, ["RUSH B", "RUSH C"])
   expect ask(edit shop, "L1", "NEXT T") == "OK 1\nRUN B 9 STEEL 0/3"
   expect ask(edit shop, "L2", "NEXT T") == "OK 1\nRUN A 9 STEEL 1/1"
 }

@@ -10,17 +10,22 @@ import ./state { State }
 // Returns a shop in which a planner has sent these lines.
 pub fn shop_with(lines: [Str]) -> State {
   var state = State.new()
-  for line in lines { expect plan(edit state, line) == "OK 0" }
-
+  plan_all(edit state, lines)
   state
 }
 
-// Returns a shop with these jobs, the shared tool X, the lathe L1 and the smaller L2.
+// Returns the usual shop, with these jobs and the shared tool X. L1 and L2 each have three
+// positions, and only L1 takes bars over 20 mm.
 pub fn two_lathes_with(jobs: [Str]) -> State {
   var state = shop_with(["LATHE L1 3 32 STEEL", "LATHE L2 3 20 STEEL", "SHARE X"])
   for job in jobs { expect plan(edit state, "ADD {job}") == "OK 0" }
 
   state
+}
+
+// Sends a planner's lines, each of which has to be accepted.
+pub fn plan_all(edit state: State, lines: [Str]) {
+  for line in lines { expect plan(edit state, line) == "OK 0" }
 }
 
 pub fn plan(edit state: State, line: Str) -> Text { send(edit state, :planner, line) }
