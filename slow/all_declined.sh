@@ -7,12 +7,6 @@ source "$(dirname "$0")/../test/support/server.sh"
 
 export STET_MEMORY=256M  # as README.md says to allow
 lathes=$(names L 1 200 | tr , ' ')
-LATHE_TOKENS=$(for lathe in $lathes; do echo "$lathe:token-of-$lathe"; done | paste -sd ,)
-
-connect_lathe() {
-  exec 4<> "/dev/tcp/127.0.0.1/$PORT"
-  terminal "TERMINAL token-of-$1" 'OK 0'
-}
 
 start_server
 materials=$(names M 1 100)
@@ -46,14 +40,12 @@ done
 # Those are now due, so the oldest of them reserves its tools against the rest.
 planner "ADD $(names J 5000) $bar $shared" 'OK 0'
 planner BLOCKED 'OK 4999'
-[ "$(grep -c ' DECLINED$' lines)" = 100 ]
+expect_count 100 ' DECLINED$'
 for job in $(names J 1 5000 | tr , ' '); do planner "HOLD $job $reason" 'OK 0'; done
 for lathe in $lathes; do planner "HOLD ${lathe/L/E} $reason" 'OK 1'; done
 for job in $(names J 1 5000 | tr , ' ') ${lathes//L/E}; do planner "RUSH $job" 'OK 0'; done
 
-kill -9 "$pid"
-wait "$pid" 2> /dev/null || true
-start_server
+kill_and_restart
 planner BLOCKED 'OK 5000'
 planner "JOB $(names J 1)" 'OK 203'
 planner "RETURN $(names E 1) 20001" 'OK 0'

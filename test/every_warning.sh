@@ -4,12 +4,6 @@
 source "$(dirname "$0")/support/server.sh"
 
 export STET_MEMORY=256M  # as README.md says to allow
-LATHE_TOKENS=$(for i in $(seq 200); do echo "$(names L "$i"):token-of-terminal-$i"; done | paste -sd ,)
-
-connect_lathe() {
-  exec 4<> "/dev/tcp/127.0.0.1/$PORT"
-  terminal "TERMINAL token-of-terminal-$1" 'OK 0'
-}
 
 start_server
 for tool in $(names S 1 1000 | tr , ' '); do planner "SHARE $tool" 'OK 0'; done
@@ -17,7 +11,7 @@ for i in $(seq 200); do
   tools="$(names S $((5 * i - 4)) $((5 * i))),$(names T 1 95)"
   planner "LATHE $(names L "$i") 100 20 STEEL" 'OK 0'
   planner "ADD $(names J "$i") 9 STEEL $tools" 'OK 0'
-  connect_lathe "$i"
+  connect_lathe "$(names L "$i")"
   terminal 'NEXT -' 'OK 101'
 done
 
@@ -28,14 +22,13 @@ for job in $(names Q 1 5000 | tr , ' '); do planner "ADD $job 9 STEEL $tools" 'O
 job=$(names J 200)
 reason=$(names R 1)
 planner "HOLD $job $reason" 'OK 1'
-terminal "NEXT $(names S 1 100 | tr , '\n' | tac | paste -sd ,)" 'OK 202'
-[ "$(head -n 2 lines)" = "RUN $job 9 STEEL 0/3"$'\n'"HELD $reason" ]
 places=$(for i in $(seq 1000); do printf 'S%031d L%031d\n' "$i" $(((i + 4) / 5)); done)
-[ "$(sed -n 3,102p lines)" = "$(head -n 100 <<< "$places" | sed 's/^/CHECK /')" ]
-planner TOOLS 'OK 1000'
-[ "$(cat lines)" = "$places" ]
+checks=$(head -n 100 <<< "$places" | sed 's/^/CHECK /')
+report=$(names S 1 100 | tr , '\n' | tac | paste -sd ,)
+terminal "NEXT $report" 'OK 202' "RUN $job 9 STEEL 0/3" "HELD $reason" "$checks"
+planner TOOLS 'OK 1000' "$places"
 
-planner "LATHE $(names L 200) 99 20 STEEL" 'ERR lathe_busy'
+planner "LATHE $last_lathe 99 20 STEEL" 'ERR lathe_busy'
 terminal "DECLINE $job $reason 199" 'ERR not_assigned'
 terminal "DECLINE $job $reason 200" 'OK 0'
 terminal "NEXT $tools" 'OK 1'

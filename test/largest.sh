@@ -10,7 +10,7 @@ for lathe in $(names L 1 200 | tr , ' '); do planner "LATHE $lathe 100 20 $mater
 planner 'LATHE EXTRA 1 20 STEEL' 'ERR full'
 
 # Only the last lathe fits the jobs, so each search for one goes through them all.
-planner "LATHE $(names L 200) 100 40 $materials" 'OK 0'
+planner "LATHE $last_lathe 100 40 $materials" 'OK 0'
 
 for tool in $(names T 1 1000 | tr , ' '); do planner "SHARE $tool" 'OK 0'; done
 planner 'SHARE EXTRA' 'ERR full'
@@ -23,20 +23,15 @@ planner "ADD EASY $bar $mounted" 'OK 0'
 planner "ADD EXTRA $bar A" 'ERR full'
 
 # The youngest job passes over all the others, which are then due.
-connect_terminal
-terminal "NEXT $mounted" 'OK 1'
-grep -q '^RUN EASY ' lines
+connect_lathe "$last_lathe"
+terminal "NEXT $mounted" 'OK 1' "RUN EASY $bar 0/3"
 terminal 'DONE EASY' 'OK 0'
-terminal "NEXT $(names U 1 100)" 'OK 101'
-grep -q "^RUN $(names J 1) " lines
+terminal "NEXT $(names U 1 100)" 'OK 101' "RUN $(names J 1) $bar 1/1"
 
-kill -9 "$pid"
-wait "$pid" 2> /dev/null || true
-start_server
-planner "JOB $(names J 1)" 'OK 1'
-grep -q " ASSIGNED $(names L 200) 2$" lines
+kill_and_restart
+planner "JOB $(names J 1)" 'OK 1' "$(names J 1) $bar 1/1 $tools ASSIGNED $last_lathe 2"
 planner QUEUE 'OK 4998'
-[ "$(grep -c ' 1/1$' lines)" = 4998 ]
+expect_count 4998 ' 1/1$'
 planner LATHES 'OK 200'
 planner TOOLS 'OK 1000'
 
@@ -47,7 +42,7 @@ planner "RETURN $(names J 1) 2" 'OK 0'
 planner QUEUE 'OK 5001'
 
 # It's given out again under the next number, which is the only one that confirms it.
-connect_terminal
+connect_lathe "$last_lathe"
 terminal 'NEXT -' 'OK 101'
 planner "DONE $(names J 1) 2" 'ERR not_assigned'
 planner "DONE $(names J 1) 3" 'OK 0'
@@ -64,15 +59,14 @@ done
 terminal "NEXT $tools" 'OK 1'
 terminal "DECLINE $(names J 102) $reason" 'ERR full'
 planner BLOCKED 'OK 4997'
-[ "$(grep -c ' IN_USE ' lines)" = 4897 ]
+expect_count 4897 ' IN_USE '
 planner "RELEASE $(names J 2)" 'OK 0'
-planner "RELEASE $(names J 2) $(names L 200)" 'OK 0'
+planner "RELEASE $(names J 2) $last_lathe" 'OK 0'
 terminal "DECLINE $(names J 102) $reason" 'OK 0'
 
 # The other large jobs are all rushed, and the oldest still goes first, since it's due.
 for job in $(names J 3 4999 | tr , ' '); do planner "RUSH $job" 'OK 0'; done
-terminal "NEXT $tools" 'OK 1'
-grep -q "^RUN $(names J 2) " lines
+terminal "NEXT $tools" 'OK 1' "RUN $(names J 2) $bar 1/1"
 terminal "RETURN $(names J 2)" 'OK 0'
 planner "JOB $(names J 3)" 'OK 4'
 planner "UNRUSH $(names J 3)" 'OK 0'
@@ -80,7 +74,6 @@ planner "JOB $(names J 3)" 'OK 3'
 
 planner "CANCEL $(names J 2)" 'OK 0'
 planner "UNSHARE $(names T 1)" 'OK 0'
-planner "RETIRE $(names L 200)" 'OK 0'
+planner "RETIRE $last_lathe" 'OK 0'
 
-kill "$pid"
-wait "$pid" || { echo "the server didn't exit cleanly on SIGTERM"; exit 1; }
+stop_server

@@ -5,9 +5,8 @@ source "$(dirname "$0")/support/server.sh"
 
 export STET_MEMORY=32M
 start_server
-connect_terminal
-lathe=$(names L 200)
-planner "LATHE $lathe 100 20 STEEL" 'OK 0'
+connect_lathe "$last_lathe"
+planner "LATHE $last_lathe 100 20 STEEL" 'OK 0'
 tools=$(names T 1 100)
 for job in $(seq 5000); do
   planner "ADD J$job 9 STEEL $tools" 'OK 0'
@@ -15,9 +14,6 @@ for job in $(seq 5000); do
   terminal "DONE J$job" 'OK 0'
 done
 
-kill -9 "$pid"
-wait "$pid" 2> /dev/null || true
-start_server
-planner 'JOB J1' 'OK 1'
-grep -qx "J1 9 STEEL 0/3 $tools DONE $lathe" lines
+kill_and_restart
+planner 'JOB J1' 'OK 1' "J1 9 STEEL 0/3 $tools DONE $last_lathe"
 planner 'ADD J1 9 STEEL A' 'ERR job_exists'
