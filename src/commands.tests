@@ -2,6 +2,21 @@ import tasks
 import ./sample_shop { ask, plan, plan_all, shop_with, two_lathes_with }
 import ./shop { LatheName }
 
+test "README.md's example runs as shown" {
+  var shop = shop_with([
+    "LATHE L1 3 32 BRASS,STEEL",
+    "ADD SHAFT 25 STEEL TURN,THREAD,KNURL 1",
+    "ADD BUSH 12.7 BRASS DRILL,REAM",
+    "ADD SPACER 12.7 BRASS DRILL,REAM",
+  ])
+  expect ask(edit shop, "L1", "NEXT TURN,DRILL,GROOVE")
+    == "OK 2\nRUN BUSH 12.7 BRASS 0/3\nSWAP GROOVE REAM"
+  expect ask(edit shop, "L1", "JOB BUSH") == "OK 1\nBUSH 12.7 BRASS 0/3 DRILL,REAM ASSIGNED L1 1"
+  expect ask(edit shop, "L1", "DONE BUSH 1") == "OK 0"
+  expect ask(edit shop, "L1", "NEXT TURN,DRILL,REAM")
+    == "OK 3\nRUN SHAFT 25 STEEL 1/1\nSWAP DRILL KNURL\nSWAP REAM THREAD"
+}
+
 // ## Planning
 
 test "the queue lists jobs oldest first" {
