@@ -256,10 +256,11 @@ spec fn asks_for_move(
     (none, some(:queued)) => caller is :planner and command is :add(job, _, _) and job == name
     (some(:queued), none) => caller is :planner and command == :cancel(name)
     (some(:queued), some(:assigned(lathe))) => caller == :terminal(lathe) and command is :next(_)
-    (some(:assigned(_)), some(:queued)) => command is :hand_back(job, which)
-        | :decline(job, _, which)
-      and job == name
-      and names_assignment(caller, which, was)
+    (some(:assigned(_)), some(:queued)) => match command {
+      :hand_back(job, which) | :decline(job, _, which) =>
+        job == name and names_assignment(caller, which, was)
+      else => false
+    }
     (some(:assigned(_)), some(:done(_))) =>
       command is :confirm(job, which) and job == name and names_assignment(caller, which, was)
     else => false

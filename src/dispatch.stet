@@ -81,6 +81,10 @@ pub fn Floor.choose(self, station: Station, mounted: Set<Tool>) -> Choice? {
       0 <= older < at and @loses_to(station, older, chosen) and not at_limit(@queue[older])
     }
 
+    invariant every older in 0..at {
+      if @loses_to(station, older, chosen) { passed_over.has(older) }
+    }
+
     job = @queue[at]
     loses_tool = job.needs.tools.has_any(taken) and @has_lathe_for(job)
     if is_capable[at] or loses_tool { passed_over.push(at) }
