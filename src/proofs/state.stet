@@ -56,15 +56,6 @@ proof fn picker_can_start(
   }
 }
 
-proof fn same_readiness(state: State, queue: [(JobName, Job)], floor: Floor, at: Int) {
-  require state.is_listed_by(queue), state.is_shown_by(floor, queue), has_no_ties(queue)
-  require 0 <= at < queue.size
-  claim floor.has_starter(at) == state.is_ready(queue[at].1)
-
-  // The picker goes by places in the list, and with no ties the earlier jobs are the older ones.
-  prove every i in 0..queue.size { (i < at) == (queue[i].1.arrival < queue[at].1.arrival) }
-}
-
 proof fn same_changes(state: State, shared_tools: Set<Tool>, job: Job, mounted: Set<Tool>) {
   require every tool: Tool { shared_tools.has(tool) == state.is_shared(tool) }
   claim state.changes_for(job, mounted)

@@ -39,12 +39,10 @@ pub fn State.blocked_jobs(self) -> List<(JobName, Obstacle)> {
   floor = @floor()
   names = queue.map(((name, _)) => name)
   obstacles = blocked.obstacles(floor, names)
+
+  // The picker goes by places in the list, and with no ties the earlier jobs are the older ones.
   prove if has_no_ties(queue) {
     every at in 0..queue.size { floor.has_starter(at) == @is_ready(queue[at].1) }
-  } by {
-    prove every at in 0..queue.size { floor.has_starter(at) == @is_ready(queue[at].1) } by {
-      same_readiness(self, queue, floor, at)
-    }
   }
 
   var listed = List<(JobName, Obstacle)>()

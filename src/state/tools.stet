@@ -59,8 +59,6 @@ fn State.tool_users(self, is_wanted: pure fn(Tool) -> Bool) -> Map<Tool, LatheNa
         users.has(other) == (earlier.has(other) or is_added)
       }
 
-      invariant every other, user in users { @is_needed_on(other, user) }
-
       if is_wanted(tool) { users[tool] = lathe }
     }
   }
