@@ -131,10 +131,10 @@ fn Floor.best_job(self, is_capable: [Bool], mounted: Set<Tool>) -> Int? {
   for at, job in @queue {
     // `best` is the answer for the jobs seen so far.
     invariant @is_best(best, is_capable, mounted, at)
-    invariant if best is some(place) { best_rank == @rank_of(@queue[place], mounted) }
+    invariant if best is some(place) { best_rank == rank_of(@queue[place], mounted, @shared_tools) }
 
     if not is_capable[at] { continue }
-    rank = @rank(job, mounted)
+    rank = rank_job(job, mounted, @shared_tools)
     if best is none or rank < best_rank {
       best = at
       best_rank = rank
@@ -146,30 +146,31 @@ fn Floor.best_job(self, is_capable: [Bool], mounted: Set<Tool>) -> Int? {
 
 // The job with the lowest rank goes first, and the oldest wins a tie. A rush doesn't outrank a
 // skip limit, since a job that's due has been promised the next capable lathe.
-fn Floor.rank(self, job: Job, mounted: Set<Tool>) -> Int {
-  claim result == @rank_of(job, mounted)
+fn rank_job(job: Job, mounted: Set<Tool>, shared_tools: Set<Tool>) -> Int {
+  claim result == rank_of(job, mounted, shared_tools)
 
   if job.is_due() { return -2 }
   if job.is_rushed { return -1 }
-  setup.count_changes(mounted, job.needs.tools, @shared_tools)
+  setup.count_changes(mounted, job.needs.tools, shared_tools)
 }
 
 // Returns the needs of each queued job that the lathe may take, in the order that it would pick
 // them after `current` if it never ran out of positions. It's only a guess, since other lathes take
 // jobs too.
-pub fn Floor.forecast(
-  self,
+pub fn forecast(
+  queue: [Job],
+  shared_tools: Set<Tool>,
   station: Station,
   mounted: Set<Tool>,
   current: Job,
 ) -> List<Frozen<Needs>> {
-  at_hand = mounted.difference(@shared_tools).union(current.needs.tools)
+  at_hand = mounted.difference(shared_tools).union(current.needs.tools)
   var ranked = List<(Int, Int)>()
-  for at, job in @queue {
-    if may_take(station, job) { ranked.push((@rank(job, at_hand), at)) }
+  for at, job in queue {
+    if may_take(station, job) { ranked.push((rank_job(job, at_hand, shared_tools), at)) }
   }
 
-  ranked.sorted().map(((_, at)) => @queue[at].needs)
+  ranked.sorted().map(((_, at)) => queue[at].needs)
 }
 
 // ## The terms of the claims
@@ -229,22 +230,22 @@ spec fn Floor.loses_to(self, station: Station, older: Int, chosen: Int) -> Bool 
   @can_start(station, older) or (wants_same_tool and @can_be_made(@queue[older]))
 }
 
-spec fn Floor.rank_of(self, job: Job, mounted: Set<Tool>) -> Int {
+spec fn rank_of(job: Job, mounted: Set<Tool>, shared_tools: Set<Tool>) -> Int {
   if at_limit(job) {
     -2
   } else if job.is_rushed {
     -1
   } else {
-    setup.changes_needed(mounted, job.needs.tools, @shared_tools)
+    setup.changes_needed(mounted, job.needs.tools, shared_tools)
   }
 }
 
 // Whether `best` is the first of the lowest rank, among the capable jobs before `end`.
 spec fn Floor.is_best(self, best: Int?, is_capable: [Bool], mounted: Set<Tool>, end: Int) -> Bool {
   place = best else return every at in 0..end { not is_capable[at] }
-  lowest = @rank_of(@queue[place], mounted)
+  lowest = rank_of(@queue[place], mounted, @shared_tools)
   0 <= place < end and is_capable[place] and every at in 0..end {
-    rank = @rank_of(@queue[at], mounted)
+    rank = rank_of(@queue[at], mounted, @shared_tools)
     if is_capable[at] { lowest < rank or (lowest == rank and place <= at) }
   }
 }

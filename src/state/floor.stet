@@ -5,10 +5,14 @@ part of state
 fn State.floor(self) -> Floor {
   claim @is_shown_by(result, @queue())
 
-  shared_tools = Set.of(@shared_tools.all().keys())
+  shared_tools = @shared_tool_set()
   users = @tool_users(tool => shared_tools.has(tool))  // This Set is faster to ask than the table.
-  Floor { queue: @queue().map(((_, job)) => job), stations: @stations(), shared_tools, users }
+  Floor { queue: @queued_jobs(), stations: @stations(), shared_tools, users }
 }
+
+fn State.queued_jobs(self) -> List<Job> { @queue().map(((_, job)) => job) }
+
+fn State.shared_tool_set(self) -> Set<Tool> { Set.of(@shared_tools.all().keys()) }
 
 // This moves each lathe out of its row, since a `map` would copy all of its materials again.
 fn State.stations(self) -> List<Station> {

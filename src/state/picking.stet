@@ -83,10 +83,10 @@ pub fn State.next_work(edit self, lathe_name: LatheName, mounted: Set<Tool>) -> 
   @record_sighting(lathe_name, mounted)
 
   (name, job) = try @job_on(lathe_name)
-  floor = @floor()
-  upcoming = floor.forecast(station, mounted, job)
-  changes = setup.plan(lathe.positions, mounted, job.needs.tools, floor.shared_tools, upcoming)
-  proof same_changes(before, floor.shared_tools, job, mounted)
+  shared_tools = @shared_tool_set()
+  upcoming = dispatch.forecast(@queued_jobs(), shared_tools, station, mounted, job)
+  changes = setup.plan(lathe.positions, mounted, job.needs.tools, shared_tools, upcoming)
+  proof same_changes(before, shared_tools, job, mounted)
   Work { name, job, setup: changes, fetch_from: @find_elsewhere(changes.load, lathe_name) }
 }
 
